@@ -1,0 +1,15 @@
+# Notes
+
+## Open questions
+- **Must an edge that meets a grout joint be a factory edge?** SPEC.md names only kerf, face and pattern as limits on reuse, so a sawn edge may end up at a joint.
+- **Is there a gap at the walls?** SPEC.md says that the floor is covered apart from grout, so pieces run right up to the outline. For an expansion gap, draw the outline that much smaller.
+- **What about pieces too thin to cut?** Exact cover wins: they are planned like any other, and the installer can move the grid's starting point to be rid of them.
+
+## Rules that must always hold
+1. My pieces cover the floor exactly, apart from grout, even where a corner or a hole splits a tile into several.
+2. Every piece is cut once, and lies wholly on the tile that the plan names.
+3. No material is used twice, and the blade has its full kerf between any two pieces of a tile.
+4. No piece is flipped or changes its shape between the saw and the floor.
+5. A piece is turned only in a way that I allowed.
+6. If I make the cuts in the order given, no cut runs through a piece.
+7. The count is the number of tiles that the plan uses, so I don't run short.
