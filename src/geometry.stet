@@ -1,0 +1,153 @@
+// Exact plane geometry. Lengths are whole micrometres, x runs right and y runs up.
+
+pub data Point { x: Int, y: Int }
+
+pub fn point(x: Int, y: Int) -> Point { Point { x, y } }
+
+pub fn Point.plus(self, other: Point) -> Point { point(@x + other.x, @y + other.y) }
+
+pub fn Point.minus(self, other: Point) -> Point { point(@x - other.x, @y - other.y) }
+
+pub fn Point.dot(self, other: Point) -> i128 { i128(@x) * other.x + i128(@y) * other.y }
+
+// This is positive if `other` points to the left of this vector.
+pub fn Point.cross(self, other: Point) -> i128 { i128(@x) * other.y - i128(@y) * other.x }
+
+// This is positive if the path from a through b to c bends left, and 0 if they are in line.
+pub fn bend(a: Point, b: Point, c: Point) -> i128 { b.minus(a).cross(c.minus(a)) }
+
+pub data Bounds { low: Point, high: Point }
+
+pub fn bounds_of(points: [Point]) -> Bounds {
+  require not points.is_empty()
+
+  var low = points[0], high = points[0]
+  for p in points {
+    low = point(min(low.x, p.x), min(low.y, p.y))
+    high = point(max(high.x, p.x), max(high.y, p.y))
+  }
+
+  Bounds { low, high }
+}
+
+pub fn Bounds.size(self) -> Point { @high.minus(@low) }
+
+// Returns true if the gap between the boxes is at most `reach` along each axis.
+pub fn Bounds.is_within_reach(self, other: Bounds, reach: Int) -> Bool {
+  @low.x - reach <= other.high.x
+    and other.low.x - reach <= @high.x
+    and @low.y - reach <= other.high.y
+    and other.low.y - reach <= @high.y
+}
+
+pub data Segment { from: Point, to: Point }
+
+pub fn Segment.direction(self) -> Point { @to.minus(@from) }
+
+pub fn Segment.bounds(self) -> Bounds { bounds_of([@from, @to]) }
+
+// Returns true if each segment passes from one side of the other to its far side. Touching isn't
+// crossing.
+pub fn Segment.crosses(self, other: Segment) -> Bool {
+  bend(@from, @to, other.from).sign() * bend(@from, @to, other.to).sign() < 0
+    and bend(other.from, other.to, @from).sign() * bend(other.from, other.to, @to).sign() < 0
+}
+
+// Returns true if some point of the segment is less than `distance` from p.
+pub fn Segment.is_near_point(self, p: Point, distance: Int) -> Bool {
+  limit = i128(distance) * distance
+  along = @direction()
+  from_start = p.minus(@from)
+  from_end = p.minus(@to)
+  if from_start.dot(along) <= 0 { return from_start.dot(from_start) < limit }
+  if from_end.dot(along) >= 0 { return from_end.dot(from_end) < limit }
+
+  // A square that's too large for an i128 is more than any i128 that it's compared with.
+  across = along.cross(from_start)
+  across.checked_mul(across) is some(square) and square < limit * along.dot(along)
+}
+
+// Returns true if the segments cross, or come less than `distance` apart.
+pub fn Segment.is_near(self, other: Segment, distance: Int) -> Bool {
+  @crosses(other)
+    or @is_near_point(other.from, distance)
+    or @is_near_point(other.to, distance)
+    or other.is_near_point(@from, distance)
+    or other.is_near_point(@to, distance)
+}
+
+// A ring lists a polygon's corners in order, without repeating the first.
+pub type Ring = List<Point>
+
+// Returns the edge that starts at corner `index`.
+pub fn edge(ring: [Point], index: Int) -> Segment {
+  Segment { from: ring[index], to: ring[(index + 1) % ring.size] }
+}
+
+pub fn edges(ring: [Point]) -> List<Segment> {
+  List.filled_by(ring.size, index => edge(ring, index))
+}
+
+// This is positive for a ring that runs counterclockwise.
+pub fn twice_area(ring: [Point]) -> i128 {
+  var total = i128(0)
+  for index in 2..ring.size { total += bend(ring[0], ring[index - 1], ring[index]) }
+  total
+}
+
+// Returns true if p is inside the ring. A point on the ring itself may get either answer.
+pub fn encloses(ring: [Point], p: Point) -> Bool {
+  var is_inside = false
+  for index in 0..ring.size {
+    side = edge(ring, index)
+    rises = side.to.y > p.y
+    if rises != (side.from.y > p.y) and rises == (bend(side.from, side.to, p) > 0) {
+      is_inside = not is_inside
+    }
+  }
+
+  is_inside
+}
+
+// Drops repeated corners, corners on a straight edge, and spikes that have no width. A ring with no
+// area ends up with fewer than three corners.
+pub fn simplified(ring: [Point]) -> Ring {
+  var kept = Deque<Point>()
+  for p in ring {
+    while kept.size >= 2 and bend(kept[kept.size - 2], kept[kept.size - 1], p) == 0 {
+      _ = kept.pop_back()
+    }
+
+    kept.push_back(p)
+  }
+
+  // The same has to hold where the end meets the start.
+  while kept.size >= 3 {
+    if bend(kept[kept.size - 2], kept[kept.size - 1], kept[0]) == 0 {
+      _ = kept.pop_back()
+    } else if bend(kept[kept.size - 1], kept[0], kept[1]) == 0 {
+      _ = kept.pop_front()
+    } else {
+      break
+    }
+  }
+
+  kept.map(p => p)
+}
+
+// A polygon with holes. Its outline runs counterclockwise and its holes clockwise, so its material
+// is always to the left of an edge.
+pub data Shape { outline: Ring, holes: List<Ring> = [] }
+
+pub fn Shape.rings(self) -> List<Ring> { [@outline] + @holes }
+
+pub fn Shape.twice_area(self) -> i128 {
+  twice_area(@outline) + @holes.sum(hole => twice_area(hole))
+}
+
+pub fn Shape.mapped(self, move: fn(Point) -> Point) -> Shape {
+  Shape { outline: @outline.map(p => move(p)), holes: @holes.map(hole => hole.map(p => move(p))) }
+}
+
+// Returns the rectangle from the origin to `size`.
+pub fn rectangle(size: Point) -> Ring { [point(0, 0), point(size.x, 0), size, point(0, size.y)] }
