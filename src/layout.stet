@@ -1,0 +1,109 @@
+// Lays the grid over the whole floor. Only the cells that walls pass through are visited, so the
+// work grows with the length of the walls and not with the area.
+import ./clip { Wall }
+import ./geometry { Segment, Shape, rectangle, twice_area }
+import ./grid { Cell, Grid }
+import ./room { Room }
+
+// Whole tiles that lie side by side in one row.
+pub data Run { row: Int, first_column: Int, last_column: Int }
+
+pub fn Run.count(self) -> Int { @last_column - @first_column + 1 }
+
+// Part of a tile. Its shape is measured from the corner of its cell.
+pub data Piece { cell: Cell, shape: Shape }
+
+// Both lists go up row by row, and from left to right in each.
+pub data Layout { runs: List<Run> = [], pieces: List<Piece> = [] }
+
+pub fn Layout.whole_count(self) -> Int { @runs.sum(run => run.count()) }
+
+pub fn lay_out(room: Room, grid: Grid) -> Layout {
+  walls = clip.walls_of(room.floor.mapped(p => grid.from_room(p)))
+  var rows = Map<Int, Row>()
+  for index, wall in walls {
+    bounds = wall.segment.bounds()
+    for row in bounds.low.y.floor_div(grid.pitch().y)..=bounds.high.y.floor_div(grid.pitch().y) {
+      rows.get_or_insert(row, Row { number: row }).add_wall(grid, index, wall.segment)
+    }
+  }
+
+  var layout = Layout {}
+  for row in rows.values().sorted_by(row => row.number) { layout.add_row(grid, walls, row) }
+  layout
+}
+
+data Row {
+  number: Int,
+  // For each column, the walls that may enter its tile or the grout to the right of it.
+  walls_by_column: Map<Int, List<Int>> = Map(),
+  // Where walls cross the line through the centers of the tiles.
+  crossings: List<Int> = [],
+}
+
+fn Row.add_wall(edit self, grid: Grid, index: Int, wall: Segment) {
+  bounds = wall.bounds()
+  bottom = @number * grid.pitch().y
+  (low, high) = (max(bottom, bounds.low.y), min(bottom + grid.height, bounds.high.y))
+  if low > high { return }  // It only reaches the grout above the row.
+
+  middle = bottom + grid.height / 2
+  if bounds.low.y <= middle < bounds.high.y { @crossings.push(x_at(wall, middle)) }
+
+  is_level = wall.from.y == wall.to.y
+  (a, b) = if is_level { (wall.from.x, wall.to.x) } else { (x_at(wall, low), x_at(wall, high)) }
+  for column in min(a, b).floor_div(grid.pitch().x)..=max(a, b).floor_div(grid.pitch().x) {
+    @walls_by_column.get_or_insert(column, []).push(index)
+  }
+}
+
+// This rounds down, which keeps the point in its column.
+fn x_at(wall: Segment, y: Int) -> Int {
+  along = wall.direction()
+  wall.from.x + Int((i128(y - wall.from.y) * along.x).floor_div(along.y))
+}
+
+fn Layout.add_row(edit self, grid: Grid, walls: [Wall], row: Row) {
+  crossings = row.crossings.sorted()
+  nearby = row.walls_by_column.entry_list().sorted_by(entry => entry.key)
+  for index, entry in nearby {
+    cell = Cell { column: entry.key, row: row.number }
+    if clip.pieces_in(grid, cell, walls, entry.value) is some(shapes) {
+      for shape in shapes { @add_shape(grid, cell, shape) }
+    } else if is_on_floor(grid, crossings, cell.column) {
+      @add_whole(cell, cell.column)
+    }
+
+    // No wall passes between this column and the next in the list, so one tile speaks for them all.
+    after = Cell { ..cell, column: cell.column + 1 }
+    if nearby.get(index + 1) is some(next)
+        and next.key > after.column
+        and is_on_floor(grid, crossings, after.column) {
+      @add_whole(after, next.key - 1)
+    }
+  }
+}
+
+fn is_on_floor(grid: Grid, crossings: [Int], column: Int) -> Bool {
+  center = column * grid.pitch().x + grid.width / 2
+  crossings.partition_point(x => x < center) % 2 == 1
+}
+
+// A wall may take nothing from a tile but a rounding error, which leaves it whole.
+fn Layout.add_shape(edit self, grid: Grid, cell: Cell, shape: Shape) {
+  if shape.twice_area() == twice_area(rectangle(grid.tile_size())) {
+    @add_whole(cell, cell.column)
+  } else {
+    @pieces.push(Piece { cell, shape })
+  }
+}
+
+fn Layout.add_whole(edit self, first: Cell, last_column: Int) {
+  if edit @runs.last() is some(run)
+      and run.row == first.row
+      and run.last_column + 1 == first.column {
+    run.last_column = last_column
+  } else {
+    @runs.push(Run { row: first.row, first_column: first.column, last_column })
+  }
+}

@@ -1,0 +1,47 @@
+import ./geometry { bounds_of, point }
+import ./samples { box_mm, ring, ring_mm }
+
+fn runs(rows: [(Int, Int, Int)]) -> List<Run> {
+  rows.map(((row, first_column, last_column)) => Run { row, first_column, last_column })
+}
+
+const squares = Grid { width: 300_000, height: 300_000 }
+
+test "a room that matches the grid needs no cuts" {
+  grid = Grid { ..squares, grout: 3000, degrees: each(0.0, 360.0, -720.0) }
+
+  // The room may end at a tile's edge, in the grout, or where the next tile would begin.
+  room = Room(box_mm(0, 0, each(906, 907, 909), 603), [])
+  expect lay_out(room, grid) == Layout { runs: runs([(0, 0, 2), (1, 0, 2)]) }
+}
+
+test "a skewed room needs no cuts if the grid is turned to match" {
+  grid = Grid { ..squares, degrees: 30 }
+  room = Room(ring([(0, 0), (779_423, 450_000), (479_423, 969_615), (-300_000, 519_615)]), [])
+  expect lay_out(room, grid) == Layout { runs: runs([(0, 0, 2), (1, 0, 2)]) }
+}
+
+test "the starting point moves the cuts" {
+  layout = lay_out(Room(box_mm(0, 0, 600, 300), []), Grid { ..squares, start: point(100_000, 0) })
+  expect layout.runs == runs([(0, 0, 0)])
+  expect layout.pieces.map(piece => (piece.cell.column, bounds_of(piece.shape.outline)))
+    == [(-1, bounds_of(box_mm(200, 0, 300, 300))), (1, bounds_of(box_mm(0, 0, 200, 300)))]
+}
+
+test "a large hole interrupts a run" {
+  layout = lay_out(Room(box_mm(0, 0, 1800, 900), [box_mm(600, 300, 1500, 600)]), squares)
+  expect layout == Layout { runs: runs([(0, 0, 5), (1, 0, 1), (1, 5, 5), (2, 0, 5)]) }
+}
+
+test "a floor that lies within a grout joint needs no tile" {
+  expect lay_out(Room(box_mm(301, 0, 309, 900), []), Grid { ..squares, grout: 10_000 }) == Layout {}
+}
+
+test "the largest room and tile fit the arithmetic" {
+  room = Room(ring_mm([(-10_000_000, -10_000_000), (10_000_000, -10_000_000), (0, 10_000_000)]), [])
+  start = point(10_000_000_000, 10_000_000_000)
+  layout = lay_out(room, Grid { width: 100_000_000, height: 100_000_000, degrees: 37, start })
+  tiles =
+    F64(layout.pieces.sum(piece => piece.shape.twice_area())) / 2e16 + F64(layout.whole_count())
+  expect (tiles - 20_000).abs() < 0.0001
+}
