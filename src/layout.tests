@@ -1,4 +1,6 @@
 import ./geometry { bounds_of, point }
+import ./jobs { Corners, spot }
+import ./model { Laid }
 import ./samples { box_mm, ring, ring_mm }
 
 fn runs(rows: [(Int, Int, Int)]) -> List<Run> {
@@ -44,4 +46,24 @@ test "the largest room and tile fit the arithmetic" {
   tiles =
     F64(layout.pieces.sum(piece => piece.shape.twice_area())) / 2e16 + F64(layout.whole_count())
   expect (tiles - 20_000).abs() < 0.0001
+}
+
+test "the pieces cover any floor exactly, apart from grout" (seed: u64, corners: Corners) {
+  sample = jobs.sample(seed, corners)
+  job = sample.job()
+  layout = lay_out(sample.room, sample.grid)
+  var laid = layout.pieces.map(piece => Laid {
+    cell: (piece.cell.column, piece.cell.row),
+    rings: piece.shape.rings().map(corners_here => {
+      corners_here.map(p => spot(sample.grid.to_room(piece.cell, p)))
+    }),
+  })
+
+  for run in layout.runs {
+    for column in run.first_column..=run.last_column {
+      laid.push(Laid { cell: (column, run.row), rings: [job.tile_at((column, run.row))] })
+    }
+  }
+
+  job.expect_exact_cover(laid)
 }

@@ -1,0 +1,97 @@
+// Makes up awkward rooms and grids for the tests.
+import random { Rng }
+import ./geometry { Point, Ring, edge, point }
+import ./grid { Grid }
+import ./model { Job, Spot }
+import ./room { Room }
+
+// Corners on a coarse lattice often fall exactly on the tiles' edges and corners. Nudged ones miss
+// them by about the size of a rounding error.
+pub type Corners = on_lattice | nudged | anywhere
+
+pub data Sample { room: Room, grid: Grid }
+
+pub fn sample(seed: u64, corners: Corners) -> Sample {
+  var rng = random.new(seed)
+  grout = pick(edit rng, [0, 0, 1, 3000, 50_000])
+  grid = Grid {
+    width: pick(edit rng, [200_000, 300_000, 600_000]) - grout,
+    height: pick(edit rng, [200_000, 300_000]) - grout,
+    grout,
+    degrees: if rng.chance(0.6) {
+      pick(edit rng, [0.0, 0.0, 45.0, 90.0])
+    } else {
+      rng.float() * 720 - 360
+    },
+    start: corner(edit rng, corners, point(0, 0), 3),
+  }
+
+  Sample { room: random_room(edit rng, corners), grid }
+}
+
+pub fn pick<T: Copy>(edit rng: Rng, choices: [T]) -> T { choices[rng.below(choices.size)] }
+
+// Returns a point at most `steps` times 50 mm from `center` along each axis.
+fn corner(edit rng: Rng, corners: Corners, center: Point, steps: Int) -> Point {
+  jitter = match corners {
+    :on_lattice => 0
+    :nudged => 4
+    :anywhere => 25_000
+  }
+
+  point(
+    center.x + rng.between(-steps, steps) * 50_000 + rng.between(-jitter, jitter),
+    center.y + rng.between(-steps, steps) * 50_000 + rng.between(-jitter, jitter),
+  )
+}
+
+// Joins random corners, and then undoes each place where the edges cross.
+fn random_ring(edit rng: Rng, corners: Corners, center: Point, steps: Int, count: Int) -> Ring {
+  var ring = List.filled_by(count, _ => corner(edit rng, corners, center, steps)), is_tangled = true
+  while is_tangled {
+    is_tangled = false
+    for a in 0..count {
+      for b in a + 1..count {
+        if edge(ring, a).crosses(edge(ring, b)) {
+          ring[a + 1..b + 1].reverse()
+          is_tangled = true
+        }
+      }
+    }
+  }
+
+  ring
+}
+
+// Rings that don't make a valid room are drawn again or left out.
+fn random_room(edit rng: Rng, corners: Corners) -> Room {
+  loop {
+    (steps, count) = (rng.between(2, 16), rng.between(3, 14))
+    var room = Room(random_ring(edit rng, corners, point(0, 0), steps, count), []) catch _ {
+      continue
+    }
+
+    for _ in 0..12 {
+      center = corner(edit rng, :on_lattice, point(0, 0), steps)
+      (hole_steps, hole_count) = (rng.between(1, 4), rng.between(3, 5))
+      hole = random_ring(edit rng, corners, center, hole_steps, hole_count)
+      room = Room(room.floor.outline, room.floor.holes + [hole]) catch _ { continue }
+    }
+
+    return room
+  }
+}
+
+pub fn spot(p: Point) -> Spot { (F64(p.x) / 1000, F64(p.y) / 1000) }
+
+// Restates the sample in the model's terms.
+pub fn Sample.job(self) -> Job {
+  Job {
+    rings: @room.floor.rings().map(ring => ring.map(p => spot(p))),
+    width: F64(@grid.width) / 1000,
+    height: F64(@grid.height) / 1000,
+    grout: F64(@grid.grout) / 1000,
+    degrees: @grid.degrees,
+    start: spot(@grid.start),
+  }
+}

@@ -1,0 +1,143 @@
+// Slow, plain geometry in floating-point millimetres, to judge the program by. It's written from
+// the spec, and shares no code with the program.
+
+pub type Spot = (F64, F64)
+pub type Polygon = List<Spot>
+
+// How far README.md lets a piece's edge be from its true place.
+pub const tolerance: F64 = 0.01
+
+// What the installer asks for. The first ring is the outline, and the rest are holes.
+pub data Job {
+  rings: List<Polygon>,
+  width: F64,
+  height: F64,
+  grout: F64,
+  degrees: F64,
+  start: Spot,
+}
+
+pub fn sides(polygon: [Spot]) -> List<(Spot, Spot)> {
+  List.filled_by(polygon.size, i => (polygon[i], polygon[(i + 1) % polygon.size]))
+}
+
+pub fn signed_area(polygon: [Spot]) -> F64 {
+  sides(polygon).sum(((a, b)) => a.0 * b.1 - a.1 * b.0) / 2
+}
+
+pub fn distance(a: Spot, b: Spot) -> F64 { ((a.0 - b.0).powi(2) + (a.1 - b.1).powi(2)).sqrt() }
+
+pub fn distance_to_side(p: Spot, a: Spot, b: Spot) -> F64 {
+  if a == b { return distance(p, a) }
+  share = ((p.0 - a.0) * (b.0 - a.0) + (p.1 - a.1) * (b.1 - a.1)) / distance(a, b).powi(2)
+  distance(p, between(a, b, share.clamp(0, 1)))
+}
+
+pub fn between(a: Spot, b: Spot, share: F64) -> Spot {
+  (a.0 + (b.0 - a.0) * share, a.1 + (b.1 - a.1) * share)
+}
+
+pub fn is_near_border(rings: [Polygon], p: Spot, reach: F64) -> Bool {
+  rings.any(ring => sides(ring).any(((a, b)) => distance_to_side(p, a, b) < reach))
+}
+
+pub fn contains(rings: [Polygon], p: Spot) -> Bool {
+  crossed = rings.sum(ring => sides(ring).count(((a, b)) => {
+    (a.1 > p.1) != (b.1 > p.1) and between(a, b, (p.1 - a.1) / (b.1 - a.1)).0 > p.0
+  }))
+
+  crossed % 2 == 1
+}
+
+pub fn turned(p: Spot, degrees: F64) -> Spot {
+  angle = degrees.to_radians()
+  (p.0 * angle.cos() - p.1 * angle.sin(), p.0 * angle.sin() + p.1 * angle.cos())
+}
+
+pub fn Job.on_grid(self, p: Spot) -> Spot { turned((p.0 - @start.0, p.1 - @start.1), -@degrees) }
+
+pub fn Job.cell_at(self, p: Spot) -> (Int, Int) {
+  (x, y) = @on_grid(p)
+  (floor(x / (@width + @grout)), floor(y / (@height + @grout)))
+}
+
+fn floor(x: F64) -> Int { x.floor().to_int() else panic("rooms are small") }
+
+// Returns the corners in the room of the whole tile in a column and a row.
+pub fn Job.tile_at(self, cell: (Int, Int)) -> Polygon {
+  (left, bottom) = (F64(cell.0) * (@width + @grout), F64(cell.1) * (@height + @grout))
+  [
+    (left, bottom),
+    (left + @width, bottom),
+    (left + @width, bottom + @height),
+    (left, bottom + @height),
+  ]
+    .map(p => turned(p, @degrees))
+    .map(((x, y)) => (x + @start.0, y + @start.1))
+}
+
+// This is positive if p is to the left of the line from a to b.
+pub fn offset_from_line(p: Spot, a: Spot, b: Spot) -> F64 {
+  ((b.0 - a.0) * (p.1 - a.1) - (b.1 - a.1) * (p.0 - a.0)) / distance(a, b)
+}
+
+// Returns the area that a polygon shares with a convex window, by Sutherland and Hodgman's method.
+fn shared_area(polygon: Polygon, window: Polygon) -> F64 {
+  var kept = copy polygon
+  for (a, b) in sides(window) {
+    var next = Polygon()
+    for (p, q) in sides(kept) {
+      (p_offset, q_offset) = (offset_from_line(p, a, b), offset_from_line(q, a, b))
+      if p_offset >= 0 { next.push(p) }
+      if (p_offset >= 0) != (q_offset >= 0) {
+        next.push(between(p, q, p_offset / (p_offset - q_offset)))
+      }
+    }
+
+    kept = next
+  }
+
+  signed_area(kept).abs()
+}
+
+// A whole tile or a piece where it lies in the room, with its outline first and then its holes.
+pub data Laid { cell: (Int, Int), rings: List<Polygon> }
+
+// Expects each cell to hold as much tile as it has floor, and sample points all over each cell to
+// be covered once if they are floor and not grout, and otherwise not at all.
+pub fn Job.expect_exact_cover(self, laid: [Laid]) {
+  cells = @rings[0].map(p => @cell_at(p))
+  (columns, rows) = (cells.map(cell => cell.0).sorted(), cells.map(cell => cell.1).sorted())
+  var seen = 0
+  for column in columns[0]..=columns[columns.size - 1] {
+    for row in rows[0]..=rows[rows.size - 1] {
+      here = laid.filter(piece => piece.cell == (column, row))
+      seen += here.size
+      @expect_cover_of(@tile_at((column, row)), here)
+    }
+  }
+
+  expect seen == laid.size
+}
+
+fn Job.expect_cover_of(self, tile: Polygon, laid: [Laid]) {
+  floor_area = shared_area(@rings[0], tile) - @rings[1..].sum(hole => shared_area(hole, tile))
+  laid_area = laid.sum(piece => piece.rings.sum(ring => signed_area(ring)))
+  expect (laid_area - floor_area).abs() <= tolerance * 2 * (@width + @height)
+
+  for piece in laid {
+    for corner in piece.rings.flat_map(ring => ring) {
+      expect contains([tile], corner) or is_near_border([tile], corner, tolerance)
+      expect contains(@rings, corner) or is_near_border(@rings, corner, tolerance)
+    }
+  }
+
+  for across in [0.03, 0.37, 0.71, 0.98] {
+    for up in [0.02, 0.29, 0.61, 0.97] {
+      p = between(between(tile[0], tile[1], across), between(tile[3], tile[2], across), up)
+      if is_near_border(@rings, p, tolerance) { continue }
+      expect laid.count(piece => contains(piece.rings, p))
+        == if contains(@rings, p) { 1 } else { 0 }
+    }
+  }
+}
