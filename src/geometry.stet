@@ -135,6 +135,27 @@ pub fn simplified(ring: [Point]) -> Ring {
   kept.map(p => p)
 }
 
+// Returns the smallest convex ring around the points, counterclockwise.
+pub fn convex_hull(points: [Point]) -> Ring {
+  sorted = points.sorted_by(p => (p.x, p.y))
+  half_hull(sorted) + half_hull(sorted.reversed())
+}
+
+// Leaves out the last point, where the other half begins.
+fn half_hull(sorted: [Point]) -> List<Point> {
+  var chain = List<Point>()
+  for p in sorted {
+    while chain.size >= 2 and bend(chain[chain.size - 2], chain[chain.size - 1], p) <= 0 {
+      _ = chain.pop()
+    }
+
+    chain.push(p)
+  }
+
+  _ = chain.pop()
+  chain
+}
+
 // A polygon with holes. Its outline runs counterclockwise and its holes clockwise, so its material
 // is always to the left of an edge.
 pub data Shape { outline: Ring, holes: List<Ring> = [] }

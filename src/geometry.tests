@@ -53,3 +53,8 @@ test "simplifying keeps the area, and leaves only real corners" (corners: List<(
     expect bend(side.from, side.to, kept[(index + 2) % kept.size]) != 0
   }
 }
+
+test "a hull bridges a notch, and has no straight corners" {
+  expect convex_hull(ring([(0, 0), (5, 0), (10, 0), (10, 6), (4, 6), (4, 10), (0, 10)]))
+    == ring([(0, 0), (10, 0), (10, 6), (4, 10), (0, 10)])
+}

@@ -1,0 +1,46 @@
+// How a piece is moved between its place on the floor and the tile that it's cut from. A placement
+// can only turn and slide, so there's no way to write a flip.
+import ./geometry { Point, point }
+
+// How far a piece is turned counterclockwise after it's cut, to lay it.
+pub table Turn   | degrees: Int {
+  straight       | 0
+  quarter        | 90
+  half           | 180
+  three_quarters | 270
+}
+
+// Goes from the floor back to the tile, so it turns clockwise.
+pub fn Turn.undo(self, p: Point) -> Point {
+  match self {
+    :straight => p
+    :quarter => point(p.y, -p.x)
+    :half => point(-p.x, -p.y)
+    :three_quarters => point(-p.y, p.x)
+  }
+}
+
+pub data Placement { turn: Turn, shift: Point }
+
+// Returns where a point of a piece, measured from its cell's corner, lies on the tile.
+pub fn Placement.on_tile(self, p: Point) -> Point { @turn.undo(p).plus(@shift) }
+
+pub spec fn squared_distance(a: Point, b: Point) -> Int {
+  (a.x - b.x) * (a.x - b.x) + (a.y - b.y) * (a.y - b.y)
+}
+
+// A mirror image would negate this.
+spec fn handedness(a: Point, b: Point, c: Point) -> Int {
+  (b.x - a.x) * (c.y - a.y) - (b.y - a.y) * (c.x - a.x)
+}
+
+pub proof fn never_flips_or_stretches(placement: Placement, a: Point, b: Point, c: Point) {
+  claim squared_distance(placement.on_tile(a), placement.on_tile(b)) == squared_distance(a, b)
+  claim handedness(placement.on_tile(a), placement.on_tile(b), placement.on_tile(c))
+    == handedness(a, b, c)
+}
+
+test "what points right on the tile points up after a quarter turn" {
+  expect Turn.all.map(turn => turn.undo(point(0, 1)))
+    == [point(0, 1), point(1, 0), point(0, -1), point(-1, 0)]
+}
