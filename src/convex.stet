@@ -24,6 +24,15 @@ pub fn Side.holds(self, p: Point) -> Bool {
   @normal.dot(p) <= @limit
 }
 
+// Returns the lowest limit at which a side with this normal holds all the points.
+pub fn reach(points: [Point], normal: Point) -> i128 {
+  claim every p in points { normal.x * p.x + normal.y * p.y <= result }
+
+  var farthest = normal.dot(points[0])
+  for p in points { farthest = max(farthest, normal.dot(p)) }
+  farthest
+}
+
 // Returns what's left on the far side of the blade, when it runs just outside this side's line.
 pub fn Side.across_kerf(self, kerf: Gap) -> Side {
   require @normal != point(0, 0)

@@ -1,6 +1,6 @@
 // A convex piece of stock, which is a new tile or what's left of one, and where a piece fits on it.
 // Coordinates are measured from the tile's lower left corner, with its finished face up.
-import ./convex { Side, Sketch, is_behind, left_of, nearest_point, sketch_of }
+import ./convex { Side, Sketch, is_behind, left_of, nearest_point, reach, sketch_of }
 import ./geometry { Bounds, Point, bounds_of, edges, point, rectangle }
 import ./placement { Placement, Turn }
 
@@ -57,14 +57,6 @@ fn Offcut.shifts(self, points: [Point]) -> List<Point> {
   }
 
   shifts
-}
-
-fn reach(points: [Point], direction: Point) -> i128 {
-  claim every p in points { direction.x * p.x + direction.y * p.y <= result }
-
-  var farthest = direction.dot(points[0])
-  for p in points { farthest = max(farthest, direction.dot(p)) }
-  farthest
 }
 
 // Rounding may have put a corner just outside its region, so this tries its neighbors too.
