@@ -6,25 +6,37 @@ import system
 import ./geometry { Point }
 import ./grid { Grid }
 import ./layout
-import ./options { Degrees, Position, TileSize, Width }
+import ./nest
+import ./options { Degrees, Position, TileSize, Turns, Width }
+import ./plan { Rules }
 import ./room
 
 // Fits a tile grid to a room, and plans the cuts. All lengths are in millimetres.
 data Options {
-  room: cli.FileOrDash,  // a JSON file with the room's outline and holes, or - for standard input
-  tile: TileSize,        // the tile's size, such as 600x300
-  grout: Width,          // the gap between tiles
-  angle: Degrees = 0,    // how far the grid is turned counterclockwise
-  // where a tile has its lower left corner
+  // a JSON file with the room's outline and holes, or - for standard input
+  room: cli.FileOrDash,
+  // the tile's size, such as 600x300
+  tile: TileSize,
+  // the gap between tiles
+  grout: Width,
+  // the width that the blade destroys
+  kerf: Width,
+  // how far the grid is turned counterclockwise
+  angle: Degrees = 0,
+  // where in the room one tile has its lower left corner
   start: Position = Position { at: Point { x: 0, y: 0 } },
+  // the turns that the pattern allows, such as 180 or 90,180,270
+  turns: Turns = Turns { allowed: [:straight] },
 }
 
 Options is cli.Cli {
   room as "ROOM",
   tile as "--tile WxH",
   grout as "--grout MM",
+  kerf as "--kerf MM",
   angle as "--angle DEGREES",
-  start as "--start X,Y"
+  start as "--start X,Y",
+  turns as "--turns LIST"
 }
 
 fn Options.grid(self) -> Grid {
@@ -52,7 +64,8 @@ fn main() -> u8 {
     }
   }
 
-  laid = layout.lay_out(site, given.grid())
-  Console.print("{laid.whole_count()} whole, {laid.pieces.size} cut")
+  rules = Rules { kerf: given.kerf.length, turns: given.turns.allowed }
+  nested = nest.nest(given.grid(), layout.lay_out(site, given.grid()), rules)
+  Console.print("Tiles needed: {nested.tile_count()}")
   0
 }

@@ -3,7 +3,7 @@ import server/scenarios { CommandResult, run_command }
 
 const closet = `{"outline": [[0, 0], [1000, 0], [1000, 300], [0, 300]]}`
 
-const sizes = "--tile 300x300 --grout 0"
+const sizes = "--tile 300x300 --grout 0 --kerf 2"
 
 fn with_tool(scene: fn()) {
   scenarios.run(main, autostart: false, files: [("closet.json", closet)], scene)
@@ -11,7 +11,7 @@ fn with_tool(scene: fn()) {
 
 test "the room comes from a file or from standard input" with scenarios {
   with_tool(() => {
-    expect run_command("closet.json {sizes}") == CommandResult { stdout: "3 whole, 1 cut\n" }
+    expect run_command("closet.json {sizes}") == CommandResult { stdout: "Tiles needed: 4\n" }
     expect run_command("- {sizes}", input: closet) == run_command("closet.json {sizes}")
   })
 }
@@ -32,20 +32,33 @@ test "a room that's missing or wrong is reported" with scenarios {
 test "the grid's angle and starting point may be negative" with scenarios {
   with_tool(() => {
     expect run_command("closet.json {sizes} --angle -90 --start -100,0").stdout
-      == "2 whole, 2 cut\n"
+      == "Tiles needed: 4\n"
+  })
+}
+
+test "pieces are only turned if --turns allows it" with scenarios {
+  // This needs a 90 mm strip along the right wall, another along the top, and a small square.
+  room = `{"outline": [[0, 0], [390, 0], [390, 390], [0, 390]]}`
+  with_tool(() => {
+    expect run_command("- {sizes}", input: room).stdout.contains("Tiles needed: 3")
+    expect run_command("- {sizes} --turns 180", input: room).stdout.contains("Tiles needed: 3")
+    expect run_command("- {sizes} --turns 90,180", input: room).stdout.contains("Tiles needed: 2")
   })
 }
 
 test "a bad option is refused by name" with scenarios {
   (arguments, name) = each(
-    ("--tile 300 --grout 0", "--tile"),
-    ("--tile 0.3x0.3 --grout 0", "--tile"),
-    ("--tile 300x100001 --grout 0", "--tile"),
-    ("--tile 300x300", "--grout"),
-    ("--tile 300x300 --grout -1", "--grout"),
-    ("--tile 300x300 --grout nan", "--grout"),
-    ("--tile 300x300 --grout 0 --angle inf", "--angle"),
-    ("--tile 300x300 --grout 0 --start 1e9,0", "--start"),
+    ("--grout 0 --kerf 2 --tile 300", "--tile"),
+    ("--grout 0 --kerf 2 --tile 0.3x0.3", "--tile"),
+    ("--grout 0 --kerf 2 --tile 300x100001", "--tile"),
+    ("--tile 300x300 --kerf 2", "--grout"),
+    ("--tile 300x300 --kerf 2 --grout -1", "--grout"),
+    ("--tile 300x300 --kerf 2 --grout nan", "--grout"),
+    ("--tile 300x300 --grout 0", "--kerf"),
+    ("--tile 300x300 --grout 0 --kerf -2", "--kerf"),
+    ("{sizes} --angle inf", "--angle"),
+    ("{sizes} --start 1e9,0", "--start"),
+    ("{sizes} --turns 90,45", "--turns"),
   )
   with_tool(() => {
     refused = run_command("closet.json {arguments}")

@@ -1,6 +1,7 @@
 // The values that the command's options take.
 import ./geometry { Point }
 import ./grid { Gap, TileSide }
+import ./placement { Turn }
 import ./units { micrometres, millimetres }
 
 pub data TileSize { width: TileSide, height: TileSide }
@@ -45,6 +46,26 @@ pub Position is FromText {
   fn read(text: Str) -> Position? {
     (x, y) = text.cut(',')
     Position { at: Point { x: try read_length(x), y: try read_length(try y) } }
+  }
+}
+
+pub data Turns { allowed: List<Turn> }
+
+pub Turns is Shown {
+  fn text(self) -> Text { @allowed.map(turn => "{turn.degrees}").join(",") }
+}
+
+pub Turns is FromText {
+  misfit = "must list some of 0, 90, 180 and 270, such as 90,180,270"
+
+  fn read(text: Str) -> Turns? {
+    var allowed = List<Turn>()
+    for word in text.split(',') {
+      degrees = try word.trim().to_int()
+      allowed.push_unique(try Turn.all.first_where(turn => turn.degrees == degrees))
+    }
+
+    Turns { allowed }
   }
 }
 

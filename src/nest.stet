@@ -1,0 +1,81 @@
+// Decides which tile each piece is cut from. The largest pieces go first, each onto the smallest
+// offcut that takes it, or else onto a new tile. That's quick, but may not use the fewest tiles.
+import ./geometry { Point, convex_hull, twice_area }
+import ./grid { Grid }
+import ./layout { Layout }
+import ./offcut { Offcut, new_tile }
+import ./placement { Placement, Turn }
+import ./plan { CutTile, Plan, Rules, SawCut, Step }
+import ./saw
+
+pub fn nest(grid: Grid, layout: Layout, rules: Rules) -> Plan {
+  // A piece uses up about as much stock as its hull covers.
+  areas = layout.pieces.map(piece => F64(twice_area(convex_hull(piece.shape.outline))) / 2)
+  var bench = Bench {
+    tile_size: grid.tile_size(),
+    rules,
+    turns: Turn.all.filter(turn => rules.allows(turn)),
+    least_useful_area: areas.min() else 0,
+  }
+
+  for piece in List.filled_by(areas.size, index => index).sorted_by(index => -areas[index]) {
+    bench.cut(piece, layout.pieces[piece].shape.outline, areas[piece])
+  }
+
+  Plan { grid, rules, layout, cut_tiles: bench.tiles }
+}
+
+// An offcut that's waiting to be used, and the cut in the plan that leaves it.
+data Spare { offcut: Offcut, area: F64, tile: Int, step: Int, cut: Int }
+
+type Bench {
+  tile_size: Point,
+  rules: Rules,
+  turns: List<Turn>,
+  least_useful_area: F64,
+  tiles: List<CutTile> = [],
+  spares: List<Spare> = [],  // from the smallest to the largest
+}
+
+fn Bench.cut(edit self, piece: Int, outline: [Point], area: F64) {
+  for index in @spares.partition_point(spare => spare.area < area)..@spares.size {
+    placement = @best_placement(@spares[index].offcut, outline) else continue
+    spare = @spares.remove(index)
+    edit source = @tiles[spare.tile].steps[spare.step]
+    source.cuts[spare.cut].kept_for = piece
+    step = Step { piece, source: source.piece, placement, cuts: [] }
+    return @add_step(spare.tile, step, spare.offcut, outline)
+  }
+
+  stock = new_tile(@tile_size)
+  placement =
+    @best_placement(stock, outline) else panic("a piece fits the tile that it's clipped to")
+  @tiles.push(CutTile { steps: [] })
+  @add_step(@tiles.size - 1, Step { piece, source: none, placement, cuts: [] }, stock, outline)
+}
+
+// Chooses the placement with the largest leftover. Areas are compared in whole square millimetres,
+// so that rounding doesn't break a tie and turn a piece for nothing.
+fn Bench.best_placement(self, stock: Offcut, outline: [Point]) -> Placement? {
+  stock.placements(outline, @turns).max_by(placement => {
+    (saw.largest_leftover(stock, outline.map(p => placement.on_tile(p)), @rules.kerf) / 1e6).round()
+  })
+}
+
+// Fills in the step's cuts, and keeps the leftovers that some piece might fit on.
+fn Bench.add_step(edit self, tile: Int, take step: Step, stock: Offcut, outline: [Point]) {
+  for index, cut in saw.cut_out(stock, outline.map(p => step.placement.on_tile(p)), @rules.kerf) {
+    step.cuts.push(SawCut { path: cut.path })
+    area = cut.leftover.sketch.area()
+    if area < @least_useful_area { continue }
+    @spares.insert(@spares.partition_point(spare => spare.area <= area), Spare {
+      offcut: cut.leftover,
+      area,
+      tile,
+      step: @tiles[tile].steps.size,
+      cut: index,
+    })
+  }
+
+  @tiles[tile].steps.push(step)
+}

@@ -1,0 +1,57 @@
+import ./geometry { Ring, Shape }
+import ./grid { Cell }
+import ./layout { Piece }
+import ./samples { box_mm, ring_mm }
+
+// Nests the outlines on 300 mm tiles.
+fn plan_for(outlines: [Ring], kerf: Int, turns: List<Turn> = []) -> Plan {
+  pieces =
+    outlines.map(outline => Piece { cell: Cell { column: 0, row: 0 }, shape: Shape { outline } })
+  nest(Grid { width: 300_000, height: 300_000 }, Layout { pieces }, Rules { kerf, turns })
+}
+
+test "an offcut is reused only if there's room for the kerf" {
+  strips = [box_mm(0, 0, 149, 300), box_mm(151, 0, 300, 300)]
+  expect plan_for(strips, kerf: 2000).tile_count() == 1
+  expect plan_for(strips, kerf: 2001).tile_count() == 2
+}
+
+test "an offcut's own offcut is reused, and each says which piece it's for" {
+  plan = plan_for(List.filled(4, box_mm(0, 0, 98, 300)), kerf: 3000)
+  expect plan.cut_tiles.map(tile => tile.steps.map(step => (step.piece, step.source)))
+    == [[(0, none), (1, 0), (2, 1)], [(3, none)]]
+  expect plan.cut_tiles[0].steps.map(step => step.cuts.map(cut => cut.kept_for)) == [[1], [2], []]
+}
+
+test "an upright strip shares a tile with a level one only by a quarter turn" {
+  strips = [box_mm(0, 0, 100, 300), box_mm(0, 0, 300, 100)]
+  expect plan_for(strips, kerf: 3000, turns: [:half]).tile_count() == 2
+  expect plan_for(strips, kerf: 3000, turns: [each(Turn.quarter, Turn.three_quarters)]).tile_count()
+    == 1
+}
+
+test "two like triangles share a tile only by a half turn" {
+  triangles = List.filled(2, ring_mm([(0, 0), (295, 0), (0, 295)]))
+  expect plan_for(triangles, kerf: 3000, turns: [:quarter, :three_quarters]).tile_count() == 2
+  expect plan_for(triangles, kerf: 3000, turns: [:half]).tile_count() == 1
+}
+
+test "a piece that would fit an offcut face down takes a new tile" {
+  first = ring_mm([(0, 0), (300, 0), (300, 100), (0, 290)])
+  match_for_offcut = ring_mm([(0, 0), (300, 0), (300, 5), (0, 195)])
+  mirrored = ring_mm([(0, 0), (300, 0), (300, 195), (0, 5)])
+  turns = copy Turn.all[..]
+  expect plan_for([first, match_for_offcut], kerf: 3000, turns).tile_count() == 1
+  expect plan_for([first, mirrored], kerf: 3000, turns).tile_count() == 2
+}
+
+test "a snap cutter has no kerf, so two exact halves share a tile" {
+  halves = [ring_mm([(0, 0), (300, 0), (0, 300)]), ring_mm([(300, 0), (300, 300), (0, 300)])]
+  expect plan_for(halves, kerf: 0).tile_count() == 1
+  expect plan_for(halves, kerf: 1).tile_count() == 2
+}
+
+test "a piece isn't turned when that gains nothing" {
+  plan = plan_for([box_mm(0, 0, 100, 300)], kerf: 3000, turns: [:quarter, :half])
+  expect plan.cut_tiles[0].steps[0].placement.turn == :straight
+}
