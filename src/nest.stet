@@ -1,5 +1,6 @@
 // Decides which tile each piece is cut from. The largest pieces go first, each onto the smallest
 // offcut that takes it, or else onto a new tile. That's quick, but may not use the fewest tiles.
+import ./audit
 import ./geometry { Point, convex_hull, twice_area }
 import ./grid { Grid }
 import ./layout { Layout }
@@ -9,6 +10,14 @@ import ./plan { CutTile, Plan, Rules, SawCut, Step }
 import ./saw
 
 pub fn nest(grid: Grid, layout: Layout, rules: Rules) -> Plan {
+  claim audit.is_sound(result)
+
+  plan = Plan { grid, rules, layout, cut_tiles: pack(grid, layout, rules) }
+  if not audit.is_sound(plan) { panic("the cutting plan failed its own check") }
+  plan
+}
+
+fn pack(grid: Grid, layout: Layout, rules: Rules) -> List<CutTile> {
   // A piece uses up about as much stock as its hull covers.
   areas = layout.pieces.map(piece => F64(twice_area(convex_hull(piece.shape.outline))) / 2)
   var bench = Bench {
@@ -22,7 +31,7 @@ pub fn nest(grid: Grid, layout: Layout, rules: Rules) -> Plan {
     bench.cut(piece, layout.pieces[piece].shape.outline, areas[piece])
   }
 
-  Plan { grid, rules, layout, cut_tiles: bench.tiles }
+  bench.tiles
 }
 
 // An offcut that's waiting to be used, and the cut in the plan that leaves it.

@@ -1,5 +1,5 @@
 // A cutting plan. It names pieces by their index in the layout.
-import ./geometry { Point }
+import ./geometry { Point, Shape }
 import ./grid { Gap, Grid }
 import ./layout { Layout }
 import ./placement { Placement, Turn }
@@ -22,3 +22,7 @@ pub data Plan { grid: Grid, rules: Rules, layout: Layout, cut_tiles: List<CutTil
 pub fn Plan.tile_count(self) -> Int { @layout.whole_count() + @cut_tiles.size }
 
 pub fn Plan.reused_count(self) -> Int { @layout.pieces.size - @cut_tiles.size }
+
+pub fn Plan.shape_on_tile(self, step: Step) -> Shape {
+  @layout.pieces[step.piece].shape.mapped(p => step.placement.on_tile(p))
+}

@@ -1,0 +1,79 @@
+import ./geometry { Shape, point }
+import ./grid { Cell, Grid }
+import ./layout { Layout, Piece }
+import ./placement { Placement, Turn }
+import ./plan { Rules, Step }
+import ./samples { box_mm, ring, ring_mm }
+
+// A step that puts a piece's corner this many micrometres from the tile's.
+fn step(piece: Int, x: Int, y: Int, turn: Turn = :straight) -> Step {
+  Step { piece, source: none, placement: Placement { turn, shift: point(x, y) }, cuts: [] }
+}
+
+// Audits a plan for two 100 mm squares, on 300 mm tiles, with a 3 mm kerf and half turns.
+fn passes(tiles: [List<Step>]) -> Bool {
+  square = Piece {
+    cell: Cell { column: 0, row: 0 },
+    shape: Shape { outline: box_mm(0, 0, 100, 100) },
+  }
+
+  is_sound(Plan {
+    grid: Grid { width: 300_000, height: 300_000 },
+    rules: Rules { kerf: 3000, turns: [:half] },
+    layout: Layout { pieces: [square, square] },
+    cut_tiles: tiles.map(steps => CutTile { steps }),
+  })
+}
+
+test "each piece has to be cut exactly once" {
+  expect passes([[step(1, 0, 0)], [step(0, 0, 0)]])
+  expect not passes([[step(0, 0, 0)]])
+  expect not passes([[step(0, 0, 0)], [step(0, 0, 0)]])
+  expect not passes([[step(0, 0, 0)], [step(1, 0, 0)], [step(2, 0, 0)]])
+}
+
+test "a piece may not overhang its tile" {
+  expect passes([[step(0, 0, 0), step(1, 200_000, 200_000)]])
+  (x, y) = each((-1, 0), (0, -1), (200_001, 0), (0, 200_001))
+  expect not passes([[step(0, 0, 0)], [step(1, x, y)]])
+}
+
+test "a turn has to be allowed" {
+  expect passes([[step(0, 0, 0), step(1, 300_000, 300_000, :half)]])
+  expect not passes([[step(0, 0, 0), step(1, 200_000, 300_000, :quarter)]])
+}
+
+test "the whole kerf has to fit, between edges and between corners" {
+  expect passes([[step(0, 0, 0), step(1, 103_000, 0)]])
+  expect not passes([[step(0, 0, 0), step(1, 102_999, 0)]])
+  expect passes([[step(0, 0, 0), step(1, 101_800, 102_400)]])
+  expect not passes([[step(0, 0, 0), step(1, 101_800, 102_399)]])
+}
+
+test "with no kerf, pieces may touch but not overlap" {
+  square = box_mm(0, 0, 10, 10)
+  touching = [box_mm(10, 0, 20, 10), box_mm(10, 3, 20, 5), box_mm(10, 10, 20, 20)]
+  overlapping = [
+    square,
+    box_mm(9, 0, 20, 10),
+    box_mm(9, 9, 20, 20),
+    box_mm(2, 2, 4, 4),
+    ring_mm([(5, 0), (10, 5), (5, 10), (0, 5)]),
+    ring_mm([(0, 0), (15, -5), (10, 10)]),
+  ]
+  expect touching.all(other => are_clear(square, other, 0) and are_clear(other, square, 0))
+  expect not overlapping.any(other => are_clear(square, other, 0) or are_clear(other, square, 0))
+}
+
+type Small = Int where 0 <= it <= 4
+
+test "two boxes are clear just if they are apart along an axis" (
+  x: Small,
+  y: Small,
+  w: Small,
+  h: Small,
+) {
+  box = ring([(x, y), (x + w + 1, y), (x + w + 1, y + h + 1), (x, y + h + 1)])
+  is_apart = x >= 4 or y >= 4 or x + w + 1 <= 2 or y + h + 1 <= 2
+  expect are_clear(box, ring([(2, 2), (4, 2), (4, 4), (2, 4)]), 0) == is_apart
+}
