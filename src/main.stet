@@ -5,11 +5,14 @@ import json
 import system
 import ./geometry { Point }
 import ./grid { Grid }
+import ./json_report
 import ./layout
 import ./nest
 import ./options { Degrees, Position, TileSize, Turns, Width }
-import ./plan { Rules }
+import ./plan { Plan, Rules }
 import ./room
+
+type Format = text | json
 
 // Fits a tile grid to a room, and plans the cuts. All lengths are in millimetres.
 data Options {
@@ -27,6 +30,8 @@ data Options {
   start: Position = Position { at: Point { x: 0, y: 0 } },
   // the turns that the pattern allows, such as 180 or 90,180,270
   turns: Turns = Turns { allowed: [:straight] },
+  // how to print the plan
+  format: Format = :text,
 }
 
 Options is cli.Cli {
@@ -36,7 +41,8 @@ Options is cli.Cli {
   kerf as "--kerf MM",
   angle as "--angle DEGREES",
   start as "--start X,Y",
-  turns as "--turns LIST"
+  turns as "--turns LIST",
+  format as "--format"
 }
 
 fn Options.grid(self) -> Grid {
@@ -46,6 +52,13 @@ fn Options.grid(self) -> Grid {
     grout: @grout.length,
     degrees: @angle,
     start: @start.at,
+  }
+}
+
+fn render(nested: Plan, format: Format) -> Text {
+  match format {
+    :text => "Tiles needed: {nested.tile_count()}\n"
+    :json => json_report.render(nested)
   }
 }
 
@@ -66,6 +79,9 @@ fn main() -> u8 {
 
   rules = Rules { kerf: given.kerf.length, turns: given.turns.allowed }
   nested = nest.nest(given.grid(), layout.lay_out(site, given.grid()), rules)
-  Console.print("Tiles needed: {nested.tile_count()}")
+  io.write_stdout(render(nested, given.format)) catch e {
+    return report_error(3, "the plan is incomplete: {e}")
+  }
+
   0
 }

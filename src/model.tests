@@ -81,22 +81,25 @@ pub fn offset_from_line(p: Spot, a: Spot, b: Spot) -> F64 {
   ((b.0 - a.0) * (p.1 - a.1) - (b.1 - a.1) * (p.0 - a.0)) / distance(a, b)
 }
 
-// Returns the area that a polygon shares with a convex window, by Sutherland and Hodgman's method.
-fn shared_area(polygon: Polygon, window: Polygon) -> F64 {
-  var kept = copy polygon
-  for (a, b) in sides(window) {
-    var next = Polygon()
-    for (p, q) in sides(kept) {
-      (p_offset, q_offset) = (offset_from_line(p, a, b), offset_from_line(q, a, b))
-      if p_offset >= 0 { next.push(p) }
-      if (p_offset >= 0) != (q_offset >= 0) {
-        next.push(between(p, q, p_offset / (p_offset - q_offset)))
-      }
+// Returns the part that's at least `margin` to the left of the line from a to b, by Sutherland and
+// Hodgman's method.
+pub fn left_part(polygon: Polygon, a: Spot, b: Spot, margin: F64) -> Polygon {
+  var kept = Polygon()
+  for (p, q) in sides(polygon) {
+    (p_offset, q_offset) = (offset_from_line(p, a, b) - margin, offset_from_line(q, a, b) - margin)
+    if p_offset >= 0 { kept.push(p) }
+    if (p_offset >= 0) != (q_offset >= 0) {
+      kept.push(between(p, q, p_offset / (p_offset - q_offset)))
     }
-
-    kept = next
   }
 
+  kept
+}
+
+// The window has to be convex.
+fn shared_area(polygon: Polygon, window: Polygon) -> F64 {
+  var kept = copy polygon
+  for (a, b) in sides(window) { kept = left_part(kept, a, b, 0) }
   signed_area(kept).abs()
 }
 

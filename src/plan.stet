@@ -1,7 +1,7 @@
 // A cutting plan. It names pieces by their index in the layout.
 import ./geometry { Point, Shape }
 import ./grid { Gap, Grid }
-import ./layout { Layout }
+import ./layout { Layout, Run }
 import ./placement { Placement, Turn }
 
 // `turns` are those that the installer allows besides :straight, which is how whole tiles are laid.
@@ -25,4 +25,22 @@ pub fn Plan.reused_count(self) -> Int { @layout.pieces.size - @cut_tiles.size }
 
 pub fn Plan.shape_on_tile(self, step: Step) -> Shape {
   @layout.pieces[step.piece].shape.mapped(p => step.placement.on_tile(p))
+}
+
+pub fn Plan.shape_on_floor(self, step: Step) -> Shape {
+  piece = @layout.pieces[step.piece]
+  piece.shape.mapped(p => @grid.to_room(piece.cell, p))
+}
+
+pub fn piece_number(index: Int) -> Int { index + 1 }
+
+// Pairs each run with the number of its first tile. The cut tiles count from 1, and these follow.
+pub fn Plan.numbered_runs(self) -> List<(Int, Run)> {
+  var numbered = List<(Int, Run)>(), next = @cut_tiles.size + 1
+  for run in @layout.runs {
+    numbered.push((next, run))
+    next += run.count()
+  }
+
+  numbered
 }

@@ -1,0 +1,105 @@
+// Judges what the program prints, as an installer would find it: at the saw, and then on the floor.
+import random
+import ./jobs { Corners, pick }
+import ./layout { lay_out }
+import ./model { Job, Laid, Polygon, contains, is_near_border, offset_from_line, sides, tolerance }
+import ./nest { nest }
+import ./placement { Turn }
+import ./plan { Rules }
+
+// The model's own rounding. The kerf gets no more leeway than this.
+const float_error: F64 = 1e-6
+
+fn rings_of(shape: ShapeEntry) -> List<Polygon> { [shape.outline] + shape.holes }
+
+fn expect_right_numbers(report: Report) {
+  var tiles = report.cut_tiles.map(tile => tile.tile)
+  for run in report.whole_tiles {
+    for offset in 0..=run.last_column - run.first_column { tiles.push(run.first_tile + offset) }
+  }
+
+  expect tiles == List.filled_by(report.tile_count, index => index + 1)
+  pieces = report.cut_tiles.flat_map(tile => tile.pieces.map(piece => piece.piece))
+  expect pieces.sorted() == List.filled_by(pieces.size, index => index + 1)
+}
+
+fn laid_out(job: Job, report: Report) -> List<Laid> {
+  var laid = report.cut_tiles.flat_map(tile => tile.pieces.map(piece => {
+    Laid { cell: (piece.column, piece.row), rings: rings_of(piece.on_floor) }
+  }))
+
+  for run in report.whole_tiles {
+    for column in run.first_column..=run.last_column {
+      laid.push(Laid { cell: (column, run.row), rings: [job.tile_at((column, run.row))] })
+    }
+  }
+
+  laid
+}
+
+// Turning the sawn piece as the plan says, face up, has to give the piece that the floor needs.
+fn expect_turns_into_place(job: Job, piece: PieceEntry) {
+  sawn = rings_of(piece.on_tile).flat_map(ring => ring)
+  needed = rings_of(piece.on_floor).flat_map(ring => ring)
+  expect sawn.size == needed.size
+  for index, (x, y) in sawn {
+    (dx, dy) = model.turned((x - sawn[0].0, y - sawn[0].1), job.degrees + F64(piece.turn))
+    expect model.distance((needed[0].0 + dx, needed[0].1 + dy), needed[index]) < tolerance
+  }
+}
+
+fn expect_clear(a: Polygon, b: Polygon, kerf: F64) {
+  for p in a {
+    expect not is_near_border([b], p, kerf - float_error)
+    expect not contains([b], p) or is_near_border([b], p, float_error)
+  }
+}
+
+// Follows the plan with a model saw, which keeps only the offcuts that the plan says to keep.
+fn expect_sawable(job: Job, tile: TileEntry, kerf: F64) {
+  new_tile: Polygon = [(0, 0), (job.width, 0), (job.width, job.height), (0, job.height)]
+  var shelf = Map<(Int?, Int), Polygon>()
+  shelf[(none, tile.pieces[0].piece)] = new_tile
+  for piece in tile.pieces {
+    var stock = shelf.swap_remove((piece.from_offcut_of, piece.piece)) else panic("no such offcut")
+    for cut in piece.cuts {
+      (start, end) = (cut.path[0], cut.path[cut.path.size - 1])
+      expect is_near_border([stock], start, tolerance) and is_near_border([stock], end, tolerance)
+      if cut.offcut_for is some(next) {
+        shelf[(piece.piece, next)] = model.left_part(stock, end, start, kerf)
+      }
+
+      stock = model.left_part(stock, start, end, 0)
+    }
+
+    expect piece.on_tile.outline.all(
+      p => contains([stock], p) or is_near_border([stock], p, tolerance)
+    )
+  }
+
+  expect shelf.is_empty()
+}
+
+test "any plan can be sawn as printed, and then covers the floor" (seed: u64, corners: Corners) {
+  var rng = random.new(seed +% 1)
+  sample = jobs.sample(seed, corners)
+  turns = [Turn.quarter, Turn.half, Turn.three_quarters].filter(_ => rng.chance(0.5))
+  rules = Rules { kerf: pick(edit rng, [0, 1, 2200, 3000, 50_000]), turns }
+  printed = render(nest(sample.grid, lay_out(sample.room, sample.grid), rules))
+
+  (job, report, kerf) = (sample.job(), json.decode<Report>(printed), F64(rules.kerf) / 1000)
+  expect_right_numbers(report)
+  job.expect_exact_cover(laid_out(job, report))
+  for tile in report.cut_tiles {
+    expect_sawable(job, tile, kerf)
+    for piece in tile.pieces {
+      expect piece.turn == 0 or turns.any(turn => turn.degrees == piece.turn)
+      expect_turns_into_place(job, piece)
+      for other in tile.pieces {
+        if other.piece != piece.piece {
+          expect_clear(piece.on_tile.outline, other.on_tile.outline, kerf)
+        }
+      }
+    }
+  }
+}
