@@ -10,6 +10,9 @@ import ./plan { Rules }
 // The model's own rounding. The kerf gets no more leeway than this.
 const float_error: F64 = 1e-6
 
+// A path's ends are rounded to this, which can move a needle's tip much farther along the needle.
+const last_digit: F64 = 0.001
+
 fn rings_of(shape: ShapeEntry) -> List<Polygon> { [shape.outline] + shape.holes }
 
 fn expect_right_numbers(report: Report) {
@@ -66,10 +69,10 @@ fn expect_sawable(job: Job, tile: TileEntry, kerf: F64) {
       (start, end) = (cut.path[0], cut.path[cut.path.size - 1])
       expect is_near_border([stock], start, tolerance) and is_near_border([stock], end, tolerance)
       if cut.offcut_for is some(next) {
-        shelf[(piece.piece, next)] = model.left_part(stock, end, start, kerf)
+        shelf[(piece.piece, next)] = model.left_part(stock, end, start, kerf - last_digit)
       }
 
-      stock = model.left_part(stock, start, end, 0)
+      stock = model.left_part(stock, start, end, -last_digit)
     }
 
     expect piece.on_tile.outline.all(
