@@ -11,6 +11,7 @@ import ./nest
 import ./options { Degrees, Position, TileSize, Turns, Width }
 import ./plan { Plan, Rules }
 import ./room
+import ./text_report
 
 type Format = text | json
 
@@ -57,7 +58,7 @@ fn Options.grid(self) -> Grid {
 
 fn render(nested: Plan, format: Format) -> Text {
   match format {
-    :text => "Tiles needed: {nested.tile_count()}\n"
+    :text => text_report.render(nested)
     :json => json_report.render(nested)
   }
 }

@@ -3,6 +3,9 @@ import server/scenarios { CommandResult, run_command }
 
 const closet = `{"outline": [[0, 0], [1000, 0], [1000, 300], [0, 300]]}`
 
+const closet_plan: Str = embed "../test/closet.txt"
+const alcove: Str = embed "../test/alcove.json"
+const alcove_plan: Str = embed "../test/alcove.txt"
 const sizes = "--tile 300x300 --grout 0 --kerf 2"
 
 fn with_tool(scene: fn()) {
@@ -11,7 +14,7 @@ fn with_tool(scene: fn()) {
 
 test "the room comes from a file or from standard input" with scenarios {
   with_tool(() => {
-    expect run_command("closet.json {sizes}") == CommandResult { stdout: "Tiles needed: 4\n" }
+    expect run_command("closet.json {sizes}") == CommandResult { stdout: closet_plan }
     expect run_command("- {sizes}", input: closet) == run_command("closet.json {sizes}")
   })
 }
@@ -32,7 +35,7 @@ test "a room that's missing or wrong is reported" with scenarios {
 test "the grid's angle and starting point may be negative" with scenarios {
   with_tool(() => {
     expect run_command("closet.json {sizes} --angle -90 --start -100,0").stdout
-      == "Tiles needed: 4\n"
+      .contains("(2 whole, 2 to cut)")
   })
 }
 
@@ -78,5 +81,20 @@ test "--format json prints the whole plan" with scenarios {
         `"whole_tiles":[{"first_tile":2,"row":0,"first_column":0,"last_column":2}]}`,
         "\n",
       ].join("")
+  })
+}
+
+test "the plan explains offcuts, turns, hollows and holes" with scenarios {
+  with_tool(() => {
+    expect run_command("- --tile 300x300 --grout 3 --kerf 2 --turns 90", input: alcove)
+      == CommandResult { stdout: alcove_plan }
+  })
+}
+
+test "a sliver is planned, and its width isn't shown as 0" with scenarios {
+  room = `{"outline": [[0, 0], [300.02, 0], [300.02, 300], [0, 300]]}`
+  with_tool(() => {
+    expect run_command("- {sizes}", input: room).stdout
+      .contains("Piece 1, 0.02 x 300, from the new tile")
   })
 }

@@ -1,0 +1,91 @@
+// The plan in words, for the installer at the saw.
+import ./geometry { Point, Shape, bounds_of, convex_hull, twice_area }
+import ./plan { Plan, SawCut, Step, piece_number }
+import ./units { length_text, millimetres, point_text, square_metres }
+
+const how_to_read = """
+  Lengths are in mm. Hold each tile face up, with its pattern the way that a whole tile is laid, and
+  mark all of its pieces from its lower left corner before you cut. As you go from the start of a
+  line to its end, keep the blade on the right of it.
+  """
+
+pub fn render(plan: Plan) -> Text {
+  var lines = summary(plan)
+  if not plan.cut_tiles.is_empty() { lines.append(["", "CUT TILES", how_to_read]) }
+  for index, tile in plan.cut_tiles {
+    lines.append(["", "Tile {index + 1}"])
+    for step in tile.steps { lines.append(step_lines(plan, step)) }
+  }
+
+  if not plan.layout.runs.is_empty() { lines.append(["", "WHOLE TILES"]) }
+  for (first, run) in plan.numbered_runs() {
+    lines.push(
+      if run.count() == 1 {
+        "Tile {first}: row {run.row}, column {run.first_column}"
+      } else {
+        "Tiles {first} to {first + run.count() - 1}: row {run.row}, columns {run.first_column} to {run.last_column}"
+      }
+    )
+  }
+
+  lines.join("\n") + "\n"
+}
+
+pub fn headline(plan: Plan) -> Text {
+  "Tiles needed: {plan.tile_count()} ({plan.layout.whole_count()} whole, {plan.cut_tiles.size} to cut)"
+}
+
+fn summary(plan: Plan) -> List<Text> {
+  tile_area = 2 * i128(plan.grid.width) * plan.grid.height
+  bought = tile_area * plan.tile_count()
+  laid = tile_area * plan.layout.whole_count()
+    + plan.layout.pieces.sum(piece => piece.shape.twice_area())
+  [
+    headline(plan),
+    "Cut pieces: {plan.layout.pieces.size} ({plan.reused_count()} from offcuts)",
+    "Tile laid: {square_metres(laid).to_fixed(2)} m² of {square_metres(bought).to_fixed(2)} m² bought",
+  ]
+}
+
+fn step_lines(plan: Plan, step: Step) -> List<Text> {
+  shape = plan.shape_on_tile(step)
+  size = bounds_of(shape.outline).size()
+  stock = match step.source {
+    some(piece) => "the offcut kept for it from piece {piece_number(piece)}"
+    none => "the new tile"
+  }
+
+  var lines: List<Text> = [
+    "  Piece {piece_number(step.piece)}, {size_text(size.x)} x {size_text(size.y)}, from {stock}",
+    "    Mark {points_text(shape.outline)}",
+  ]
+  for cut in step.cuts { lines.push("    {cut_text(cut)}") }
+  if has_hollow(shape) { lines.push("    Trim what's left to the mark") }
+  for hole in shape.holes { lines.push("    Cut out the hole {points_text(hole)}") }
+
+  cell = plan.layout.pieces[step.piece].cell
+  degrees = step.placement.turn.degrees
+  verb = if degrees == 0 { "Lay" } else { "Turn {degrees}° counterclockwise, and lay" }
+  on_floor = points_text(plan.shape_on_floor(step).outline)
+  lines.push("    {verb} in row {cell.row}, column {cell.column}, at {on_floor}")
+  lines
+}
+
+fn cut_text(cut: SawCut) -> Text {
+  path = cut.path.map(p => point_text(p)).join(" to ")
+  match cut.kept_for {
+    some(piece) => "Saw {path}, and keep the offcut for piece {piece_number(piece)}"
+    none => "Saw {path}"
+  }
+}
+
+fn has_hollow(shape: Shape) -> Bool {
+  twice_area(shape.outline) < twice_area(convex_hull(shape.outline))
+}
+
+// A sliver's width is given in full, so that it doesn't read as 0.
+fn size_text(length: Int) -> Text {
+  if length < 100 { "{millimetres(length)}" } else { length_text(length) }
+}
+
+fn points_text(points: [Point]) -> Text { points.map(p => point_text(p)).join(" ") }
