@@ -2,7 +2,7 @@
 import random
 import ./jobs { Corners, pick }
 import ./layout { lay_out }
-import ./model { Job, Laid, Polygon, contains, is_near_border, offset_from_line, sides, tolerance }
+import ./model { Job, Laid, Polygon, contains, is_near_border, sides, tolerance }
 import ./nest { nest }
 import ./placement { Turn }
 import ./plan { Rules }
@@ -68,11 +68,20 @@ fn expect_sawable(job: Job, tile: TileEntry, kerf: F64) {
     for cut in piece.cuts {
       (start, end) = (cut.path[0], cut.path[cut.path.size - 1])
       expect is_near_border([stock], start, tolerance) and is_near_border([stock], end, tolerance)
-      if cut.offcut_for is some(next) {
-        shelf[(piece.piece, next)] = model.left_part(stock, end, start, kerf - last_digit)
+      var offcut = copy stock
+      for index in 1..cut.path.size {
+        offcut = model.left_part(offcut, cut.path[index], cut.path[index - 1], kerf - last_digit)
       }
 
-      stock = model.left_part(stock, start, end, -last_digit)
+      if cut.offcut_for is some(next) { shelf[(piece.piece, next)] = offcut }
+      if cut.path.size == 2 {
+        stock = model.left_part(stock, start, end, -last_digit)
+      } else {
+        // A notch leaves stock that isn't convex, so it has to come last, and follow the outline.
+        expect cut == piece.cuts[piece.cuts.size - 1]
+        outline_sides = sides(piece.on_tile.outline)
+        expect outline_sides.has((start, cut.path[1])) and outline_sides.has((cut.path[1], end))
+      }
     }
 
     expect piece.on_tile.outline.all(

@@ -84,7 +84,7 @@ test "--format json prints the whole plan" with scenarios {
   })
 }
 
-test "the plan explains offcuts, turns, hollows and holes" with scenarios {
+test "the plan explains offcuts, turns, notches and holes" with scenarios {
   with_tool(() => {
     expect run_command("- --tile 300x300 --grout 3 --kerf 2 --turns 90", input: alcove)
       == CommandResult { stdout: alcove_plan }
@@ -96,5 +96,13 @@ test "a sliver is planned, and its width isn't shown as 0" with scenarios {
   with_tool(() => {
     expect run_command("- {sizes}", input: room).stdout
       .contains("Piece 1, 0.02 x 300, from the new tile")
+  })
+}
+
+test "a hollow that isn't a simple notch is trimmed last" with scenarios {
+  room = `{"outline": [[0,0], [300,0], [300,300], [200,300], [200,99], [99,99], [99,300], [0,300]]}`
+  with_tool(() => {
+    expect run_command("- {sizes}", input: room).stdout
+      .contains("\n    Trim what's left to the mark\n")
   })
 }

@@ -1,7 +1,7 @@
 // Decides which tile each piece is cut from. The largest pieces go first, each onto the smallest
 // offcut that takes it, or else onto a new tile. That's quick, but may not use the fewest tiles.
 import ./audit
-import ./geometry { Point, convex_hull, twice_area }
+import ./geometry { Point, bounds_of, convex_hull, twice_area }
 import ./grid { Grid }
 import ./layout { Layout }
 import ./offcut { Offcut, new_tile }
@@ -27,7 +27,12 @@ fn pack(grid: Grid, layout: Layout, rules: Rules) -> List<CutTile> {
     least_useful_area: areas.min() else 0,
   }
 
-  for piece in List.filled_by(areas.size, index => index).sorted_by(index => -areas[index]) {
+  // Size is judged by span before area, so that a thin L comes before a piece that fits its notch.
+  spans = layout.pieces.map(piece => bounds_of(piece.shape.outline).size())
+  order = List
+    .filled_by(areas.size, index => index)
+    .sorted_by(index => (-spans[index].x - spans[index].y, -areas[index]))
+  for piece in order {
     bench.cut(piece, layout.pieces[piece].shape.outline, areas[piece])
   }
 

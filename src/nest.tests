@@ -55,3 +55,10 @@ test "a piece isn't turned when that gains nothing" {
   plan = plan_for([box_mm(0, 0, 100, 300)], kerf: 3000, turns: [:quarter, :half])
   expect plan.cut_tiles[0].steps[0].placement.turn == :straight
 }
+
+test "a piece is cut from an L's notch if the kerf fits on both sides" {
+  l_shape = ring_mm([(0, 0), (300, 0), (300, 50), (50, 50), (50, 300), (0, 300)])
+  expect plan_for([l_shape, box_mm(0, 0, 247, 247)], kerf: 3000).tile_count() == 1
+  too_large = each(box_mm(0, 0, 248, 200), box_mm(0, 0, 200, 248))
+  expect plan_for([l_shape, too_large], kerf: 3000).tile_count() == 2
+}

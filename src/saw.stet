@@ -1,10 +1,11 @@
 // Plans the cuts that free a piece from an offcut.
 //
 // A tile saw cuts in straight lines. So each cut follows an edge of the piece's convex hull right
-// across what remains of the stock, and what falls away is convex again. The piece's hollows and
-// holes are shaped last, when the blade can't reach anything that will be used.
+// across what remains of the stock, and what falls away is convex again. One notch may then be
+// taken out whole, by two cuts that stop at its corner. Other hollows and holes are shaped last,
+// when the blade can't reach anything that will be used.
 import ./convex { Side, Sketch, is_behind, left_of, nearest_point, spot }
-import ./geometry { Point, Segment, convex_hull, edges }
+import ./geometry { Point, Segment, bend, convex_hull, edge, edges }
 import ./grid { Gap }
 import ./offcut { Offcut, is_on }
 import ./placement { squared_distance }
@@ -12,7 +13,8 @@ import ./placement { squared_distance }
 // A cut that would take off fewer micrometres than this is within the tolerance, and isn't made.
 const least_trim: F64 = 4
 
-// The blade runs along the right of the path, and the piece is on its left.
+// The blade runs along the right of the path, and the piece is on its left. A notch's path has
+// three points, and any other has two.
 pub data Cut { path: List<Point>, leftover: Offcut }
 
 pub spec fn is_part_of(part: Offcut, whole: Offcut) -> Bool {
@@ -36,8 +38,13 @@ pub fn cut_out(stock: Offcut, outline: [Point], kerf: Gap) -> List<Cut> {
     every j in 0..i { are_apart(result[i].leftover, result[j].leftover, kerf) }
   }
 
+  hull = convex_hull(outline)
+  notch = best_notch(stock, outline, hull, kerf)
+
   // The first cut keeps its leftover at full length, so it should be the one that frees the most.
-  lines = edges(convex_hull(outline)).sorted_by(line => -freed_area(stock, line, kerf))
+  lines = edges(hull)
+    .filter(line => line != notch?.mouth)
+    .sorted_by(line => -freed_area(stock, line, kerf))
   var rest = copy stock, cuts = List<Cut>()
   for line in lines {
     invariant is_part_of(rest, stock)
@@ -56,6 +63,12 @@ pub fn cut_out(stock: Offcut, outline: [Point], kerf: Gap) -> List<Cut> {
     rest = kept
   }
 
+  if notch is some(found) {
+    path: List<Point> = [found.mouth.from, found.corner, found.mouth.to]
+    (first, second) = found.far_sides(kerf)
+    cuts.push(Cut { path, leftover: rest.behind(first).behind(second) })
+  }
+
   cuts
 }
 
@@ -67,10 +80,45 @@ fn split(stock: Offcut, side: Side, kerf: Gap) -> (Offcut, Offcut) {
   (stock.behind(side), stock.behind(side.across_kerf(kerf)))
 }
 
-// Returns the area of the largest leftover that one cut can free.
+// Returns the area of the largest leftover that cutting out the piece can free.
 pub fn largest_leftover(stock: Offcut, outline: [Point], kerf: Gap) -> F64 {
-  edges(convex_hull(outline)).map(line => freed_area(stock, line, kerf)).max()
-    else panic("a piece has edges")
+  hull = convex_hull(outline)
+  var largest = best_notch(stock, outline, hull, kerf)?.area else 0
+  for line in edges(hull) { largest = max(largest, freed_area(stock, line, kerf)) }
+  largest
+}
+
+// A hollow with one corner, as in an L. Its mouth is an edge of the hull, and `area` is about what
+// it would free.
+data Notch { mouth: Segment, corner: Point, area: F64 = 0 }
+
+fn Notch.far_sides(self, kerf: Gap) -> (Side, Side) {
+  (
+    left_of(Segment { from: @mouth.from, to: @corner }).across_kerf(kerf),
+    left_of(Segment { from: @corner, to: @mouth.to }).across_kerf(kerf),
+  )
+}
+
+// Returns the notch that frees the most, of those that beat a straight cut across their mouths.
+fn best_notch(stock: Offcut, outline: [Point], hull: [Point], kerf: Gap) -> Notch? {
+  var notches = List<Notch>()
+  for index, from in outline {
+    (corner, to) = (outline[(index + 1) % outline.size], outline[(index + 2) % outline.size])
+    if bend(from, corner, to) >= 0 { continue }
+    at = hull.find(from) else continue
+    notch = Notch { mouth: edge(hull, at), corner }
+    if notch.mouth.to != to { continue }
+
+    // The cuts on either side of the mouth will have been made first.
+    (before, after) =
+      (edge(hull, (at + hull.size - 1) % hull.size), edge(hull, (at + 1) % hull.size))
+    (first, second) = notch.far_sides(kerf)
+    rest = stock.sketch.clipped(left_of(before)).clipped(left_of(after))
+    area = rest.clipped(first).clipped(second).area()
+    if area > freed_area(stock, notch.mouth, kerf) { notches.push(Notch { ..notch, area }) }
+  }
+
+  notches.max_by(notch => notch.area)
 }
 
 fn freed_area(stock: Offcut, line: Segment, kerf: Gap) -> F64 {

@@ -28,3 +28,16 @@ test "a trim that's thinner than the blade leaves nothing" {
 test "a piece that fills the stock takes no cut" {
   expect cuts_for(box_mm(0, 0, 300, 300)).is_empty()
 }
+
+test "an L's notch comes out whole, after the straight cuts" {
+  cuts = cuts_for(ring_mm([(0, 0), (250, 0), (250, 50), (40, 50), (40, 300), (0, 300)]))
+  expect cuts.map(cut => cut.path)
+    == [ring_mm([(250, 0), (250, 300)]), ring_mm([(250, 50), (40, 50), (40, 300)])]
+  expect cuts[1].leftover.sketch.bounds() == bounds_of(box_mm(43, 53, 250, 300))
+}
+
+test "a small notch is passed over if a straight cut frees more" {
+  cuts = cuts_for(ring_mm([(0, 0), (50, 0), (50, 40), (40, 40), (40, 50), (0, 50)]))
+  expect cuts[0].path == ring_mm([(90, 0), (0, 90)])
+  expect cuts.all(cut => cut.path.size == 2)
+}

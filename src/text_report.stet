@@ -60,7 +60,7 @@ fn step_lines(plan: Plan, step: Step) -> List<Text> {
     "    Mark {points_text(shape.outline)}",
   ]
   for cut in step.cuts { lines.push("    {cut_text(cut)}") }
-  if has_hollow(shape) { lines.push("    Trim what's left to the mark") }
+  if needs_trimming(shape, step.cuts) { lines.push("    Trim what's left to the mark") }
   for hole in shape.holes { lines.push("    Cut out the hole {points_text(hole)}") }
 
   cell = plan.layout.pieces[step.piece].cell
@@ -73,14 +73,18 @@ fn step_lines(plan: Plan, step: Step) -> List<Text> {
 
 fn cut_text(cut: SawCut) -> Text {
   path = cut.path.map(p => point_text(p)).join(" to ")
+  verb = if cut.path.size == 2 { "Saw" } else { "Notch" }
   match cut.kept_for {
-    some(piece) => "Saw {path}, and keep the offcut for piece {piece_number(piece)}"
-    none => "Saw {path}"
+    some(piece) => "{verb} {path}, and keep the offcut for piece {piece_number(piece)}"
+    none => "{verb} {path}"
   }
 }
 
-fn has_hollow(shape: Shape) -> Bool {
-  twice_area(shape.outline) < twice_area(convex_hull(shape.outline))
+// The cuts leave the piece's hull, less any notch. A notch's path runs clockwise around it, and a
+// straight path has no area.
+fn needs_trimming(shape: Shape, cuts: [SawCut]) -> Bool {
+  sawn = twice_area(convex_hull(shape.outline)) + cuts.sum(cut => twice_area(cut.path))
+  twice_area(shape.outline) < sawn
 }
 
 // A sliver's width is given in full, so that it doesn't read as 0.

@@ -10,8 +10,7 @@ line to its end, keep the blade on the right of it.
 Tile 1
   Piece 2, 300 x 300, from the new tile
     Mark (147, 200) (0, 200) (0, 0) (300, 0) (300, 300) (147, 300)
-    Saw (147, 300) to (0, 200)
-    Trim what's left to the mark
+    Notch (147, 300) to (147, 200) to (0, 200)
     Lay in row 0, column 1, at (450, 200) (303, 200) (303, 0) (603, 0) (603, 300) (450, 300)
 
 Tile 2
