@@ -46,6 +46,13 @@ pub fn Segment.direction(self) -> Point { @to.minus(@from) }
 
 pub fn Segment.bounds(self) -> Bounds { bounds_of([@from, @to]) }
 
+// Returns where the segment's line reaches a height, rounded down.
+pub fn Segment.x_at(self, y: Int) -> Int {
+  require @from.y != @to.y
+
+  @from.x + Int((i128(y - @from.y) * @direction().x).floor_div(@direction().y))
+}
+
 // Returns true if each segment passes from one side of the other to its far side. Touching isn't
 // crossing.
 pub fn Segment.crosses(self, other: Segment) -> Bool {

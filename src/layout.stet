@@ -48,19 +48,14 @@ fn Row.add_wall(edit self, grid: Grid, index: Int, wall: Segment) {
   if low > high { return }  // It only reaches the grout above the row.
 
   middle = bottom + grid.height / 2
-  if bounds.low.y <= middle < bounds.high.y { @crossings.push(x_at(wall, middle)) }
+  if bounds.low.y <= middle < bounds.high.y { @crossings.push(wall.x_at(middle)) }
 
+  // Rounding down keeps each end in its column.
   is_level = wall.from.y == wall.to.y
-  (a, b) = if is_level { (wall.from.x, wall.to.x) } else { (x_at(wall, low), x_at(wall, high)) }
+  (a, b) = if is_level { (wall.from.x, wall.to.x) } else { (wall.x_at(low), wall.x_at(high)) }
   for column in min(a, b).floor_div(grid.pitch().x)..=max(a, b).floor_div(grid.pitch().x) {
     @walls_by_column.get_or_insert(column, []).push(index)
   }
-}
-
-// This rounds down, which keeps the point in its column.
-fn x_at(wall: Segment, y: Int) -> Int {
-  along = wall.direction()
-  wall.from.x + Int((i128(y - wall.from.y) * along.x).floor_div(along.y))
 }
 
 fn Layout.add_row(edit self, grid: Grid, walls: [Wall], row: Row) {

@@ -10,10 +10,11 @@ import ./layout
 import ./nest
 import ./options { Degrees, Position, TileSize, Turns, Width }
 import ./plan { Plan, Rules }
-import ./room
+import ./room { Room }
+import ./svg_report
 import ./text_report
 
-type Format = text | json
+type Format = text | json | svg
 
 // Fits a tile grid to a room, and plans the cuts. All lengths are in millimetres.
 data Options {
@@ -56,10 +57,11 @@ fn Options.grid(self) -> Grid {
   }
 }
 
-fn render(nested: Plan, format: Format) -> Text {
+fn render(site: Room, nested: Plan, format: Format) -> Text {
   match format {
     :text => text_report.render(nested)
     :json => json_report.render(nested)
+    :svg => svg_report.render(nested, site.floor)
   }
 }
 
@@ -80,7 +82,7 @@ fn main() -> u8 {
 
   rules = Rules { kerf: given.kerf.length, turns: given.turns.allowed }
   nested = nest.nest(given.grid(), layout.lay_out(site, given.grid()), rules)
-  io.write_stdout(render(nested, given.format)) catch e {
+  io.write_stdout(render(site, nested, given.format)) catch e {
     return report_error(3, "the plan is incomplete: {e}")
   }
 
