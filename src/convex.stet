@@ -8,9 +8,15 @@ import ./placement { squared_distance }
 // A line and all that's behind it. The normal points outward, and can have any length but 0.
 pub data Side { normal: Point, limit: i128 }
 
+// Normals are stretched to about this length, so that rounding one's length up to a whole number
+// doesn't widen the kerf beside a short edge.
+const normal_length = 100_000_000
+
 // Returns the side that's to the left of a segment.
 pub fn left_of(segment: Segment) -> Side {
-  normal = point(segment.direction().y, -segment.direction().x)
+  along = segment.direction()
+  stretch = normal_length.ceil_div(max(along.x.abs(), along.y.abs()))
+  normal = point(along.y * stretch, -along.x * stretch)
   Side { normal, limit: normal.dot(segment.from) }
 }
 
@@ -22,6 +28,10 @@ pub fn Side.holds(self, p: Point) -> Bool {
   claim result == is_behind(self, p)
 
   @normal.dot(p) <= @limit
+}
+
+pub fn Side.opposite(self) -> Side {
+  Side { normal: point(-@normal.x, -@normal.y), limit: -@limit }
 }
 
 // Returns the lowest limit at which a side with this normal holds all the points.
@@ -153,7 +163,8 @@ test "the kerf is measured square to the cut, and rounded up" {
   upright = left_of(Segment { from: point(100, 0), to: point(100, 70) }).across_kerf(3)
   expect upright.holds(point(103, 0)) and not upright.holds(point(102, 0))
 
-  diagonal = left_of(Segment { from: point(0, 0), to: point(1000, 1000) }).across_kerf(100)
+  diagonal = left_of(Segment { from: point(0, 0), to: each(point(1, 1), point(1000, 1000)) })
+    .across_kerf(100)
   expect diagonal.holds(point(142, 0)) and not diagonal.holds(point(141, 0))
 }
 

@@ -67,7 +67,13 @@ fn expect_sawable(job: Job, tile: TileEntry, kerf: F64) {
     var stock = shelf.swap_remove((piece.from_offcut_of, piece.piece)) else panic("no such offcut")
     for cut in piece.cuts {
       (start, end) = (cut.path[0], cut.path[cut.path.size - 1])
-      expect is_near_border([stock], start, tolerance) and is_near_border([stock], end, tolerance)
+
+      // A cut follows the piece, and neither starts nor ends in the middle of the stock.
+      expect piece.on_tile.outline.count(p => model.distance_to_side(p, start, end) < tolerance)
+        >= 2
+      expect [start, end].all(
+        p => not contains([stock], p) or is_near_border([stock], p, tolerance)
+      )
       var offcut = copy stock
       for index in 1..cut.path.size {
         offcut = model.left_part(offcut, cut.path[index], cut.path[index - 1], kerf - last_digit)
@@ -92,7 +98,7 @@ fn expect_sawable(job: Job, tile: TileEntry, kerf: F64) {
   expect shelf.is_empty()
 }
 
-test "any plan can be sawn as printed, and then covers the floor" (seed: u64, corners: Corners) {
+fn expect_good_plan(seed: u64, corners: Corners) {
   var rng = random.new(seed +% 1)
   sample = jobs.sample(seed, corners)
   turns = [Turn.quarter, Turn.half, Turn.three_quarters].filter(_ => rng.chance(0.5))
@@ -113,5 +119,19 @@ test "any plan can be sawn as printed, and then covers the floor" (seed: u64, co
         }
       }
     }
+  }
+}
+
+test "any plan can be sawn as printed, and then covers the floor" (seed: u64, corners: Corners) {
+  expect_good_plan(seed, corners)
+}
+
+test "plans with needle tips and crumbs can be sawn too" {
+  expect_good_plan(each(26, 49_999), :nudged)
+}
+
+test "a few hundred plans in a row are good" {
+  for seed in 0..100 {
+    for corners in Corners.all { expect_good_plan(u64(seed), corners) }
   }
 }

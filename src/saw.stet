@@ -4,7 +4,7 @@
 // across what remains of the stock, and what falls away is convex again. One notch may then be
 // taken out whole, by two cuts that stop at its corner. Other hollows and holes are shaped last,
 // when the blade can't reach anything that will be used.
-import ./convex { Side, Sketch, is_behind, left_of, nearest_point, spot }
+import ./convex { Side, Sketch, Spot, is_behind, left_of, nearest_point, spot }
 import ./geometry { Point, Segment, bend, convex_hull, edge, edges }
 import ./grid { Gap }
 import ./offcut { Offcut, is_on }
@@ -59,7 +59,7 @@ pub fn cut_out(stock: Offcut, outline: [Point], kerf: Gap) -> List<Cut> {
     side = left_of(line)
     if rest.sketch.corners.all(corner => side.overshoot(corner) < least_trim) { continue }
     (kept, leftover) = split(rest, side, kerf)
-    cuts.push(Cut { path: path_along(kept.sketch, line), leftover })
+    cuts.push(Cut { path: path_across(rest.sketch, line, kerf), leftover })
     rest = kept
   }
 
@@ -125,10 +125,20 @@ fn freed_area(stock: Offcut, line: Segment, kerf: Gap) -> F64 {
   stock.sketch.clipped(left_of(line).across_kerf(kerf)).area()
 }
 
-// Extends a line to the ends of the edge that it has just made on `kept`.
-fn path_along(kept: Sketch, line: Segment) -> List<Point> {
-  ends = kept.corners
-    .filter(corner => left_of(line).overshoot(corner) > -0.0001)
-    .sorted_by(corner => corner.dot(spot(line.direction())))
-  [nearest_point(ends[0]), nearest_point(ends[ends.size - 1])]
+// Extends a line from one edge of the stock to the other. Across a tip, that may be too short to
+// show the direction in which the blade has to go, so there it runs as far as the blade cuts.
+fn path_across(stock: Sketch, line: Segment, kerf: Gap) -> List<Point> {
+  (marked, sawn) = (stretch_in(stock, line, 0), stretch_in(stock, line, kerf))
+  (start, end) = if sawn.1 - sawn.0 > 2 * (marked.1 - marked.0) { sawn } else { marked }
+  [start, end].map(along => nearest_point(spot(line.from) + heading(line) * along))
 }
+
+// Returns how far along the line a band of this width, on its right, enters and leaves the stock.
+fn stretch_in(stock: Sketch, line: Segment, width: Gap) -> (F64, F64) {
+  side = left_of(line)
+  band = stock.clipped(side.opposite()).clipped(side.across_kerf(width).opposite())
+  distances = band.corners.map(corner => (corner - spot(line.from)).dot(heading(line))).sorted()
+  (distances[0], distances[distances.size - 1])
+}
+
+fn heading(line: Segment) -> Spot { spot(line.direction()).normalize_or_zero() }

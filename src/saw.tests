@@ -41,3 +41,8 @@ test "a small notch is passed over if a straight cut frees more" {
   expect cuts[0].path == ring_mm([(90, 0), (0, 90)])
   expect cuts.all(cut => cut.path.size == 2)
 }
+
+test "a cut across a tip is drawn out as far as the blade cuts" {
+  [cut] = cuts_for([point(0, 0), point(400, 0), point(0, 300)]) else panic("one cut")
+  expect cut.path == [point(3600, -2400), point(-1800, 1650)]
+}
