@@ -66,7 +66,7 @@ fn draw_floor(edit parts: List<Html>, view: View, plan: Plan, floor: Shape) {
     for step in cut_tile.steps {
       piece = plan.shape_on_floor(step)
       parts.push(shape(view, piece, color(index), font_size / 30))
-      labels.push(label(view, piece, "{piece_number(step.piece)}", font_size))
+      labels.push(label(view, label_point(piece), "{piece_number(step.piece)}", font_size))
     }
   }
 
@@ -89,9 +89,12 @@ fn draw_cut_tiles(edit parts: List<Html>, top: F64, plan: Plan) -> F64 {
     }
 
     for step in cut_tile.steps {
-      degrees = step.placement.turn.degrees
-      text = "{piece_number(step.piece)}" + if degrees == 0 { "" } else { " ↺{degrees}°" }
-      parts.push(label(view, plan.shape_on_tile(step), text, 10))
+      at = label_point(plan.shape_on_tile(step))
+      parts.push(label(view, at, "{piece_number(step.piece)}", 11))
+      if step.placement.turn is not :straight {
+        below = View { ..view, top: view.top + 10 }
+        parts.push(label(below, at, "↺{step.placement.turn.degrees}°", 8))
+      }
     }
 
     bottom = view.top + view.height()
@@ -114,8 +117,7 @@ fn shape(view: View, drawn: Shape, fill: Str, line_width: F64) -> Html {
   "<path d=\"{path}\" fill=\"{fill}\" stroke=\"#333\" stroke-width=\"{line_width.to_fixed(3)}\"/>\n"
 }
 
-fn label(view: View, piece: Shape, text: Str, font_size: F64) -> Html {
-  at = label_point(piece)
+fn label(view: View, at: Point, text: Str, font_size: F64) -> Html {
   "<text x=\"{view.x(at)}\" y=\"{view.y(at)}\" dy=\"0.35em\" font-size=\"{font_size.to_fixed(2)}\" text-anchor=\"middle\">{text}</text>\n"
 }
 

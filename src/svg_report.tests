@@ -29,3 +29,10 @@ test "each piece is drawn and numbered on the floor, and again on its tile" {
   // That's the floor, one whole tile, two cut tiles, and three pieces twice.
   expect svg.count("<path") == 10
 }
+
+test "a piece that has to be turned says so on its tile" {
+  room = Room(box_mm(0, 0, 390, 390), [])
+  grid = Grid { width: 300_000, height: 300_000 }
+  plan = nest(grid, lay_out(room, grid), Rules { kerf: 2000, turns: [:quarter] })
+  expect render(plan, room.floor).count(">↺90°</text>") == 1
+}
