@@ -82,7 +82,7 @@ fn main() -> u8 {
 
   rules = Rules { kerf: given.kerf.length, turns: given.turns.allowed }
   nested = nest.nest(given.grid(), layout.lay_out(site, given.grid()), rules)
-  io.write_stdout(render(site, nested, given.format)) catch e {
+  io.with_stdout(add => add(render(site, nested, given.format))) catch e {
     return report_error(3, "the plan is incomplete: {e}")
   }
 

@@ -1,5 +1,5 @@
 // These tests run the real main on a simulated machine.
-import server/scenarios { CommandResult, run_command }
+import server/scenarios { CommandResult, run_command, start_command }
 
 const closet = `{"outline": [[0, 0], [1000, 0], [1000, 300], [0, 300]]}`
 
@@ -104,5 +104,13 @@ test "a hollow that isn't a simple notch is trimmed last" with scenarios {
   with_tool(() => {
     expect run_command("- {sizes}", input: room).stdout
       .contains("\n    Trim what's left to the mark\n")
+  })
+}
+
+test "a reader that goes away ends the tool quietly" with scenarios {
+  with_tool(() => {
+    process = start_command("closet.json {sizes}")
+    process.close_output()
+    expect process.wait_for_exit(1m) == 141
   })
 }

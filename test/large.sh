@@ -1,0 +1,43 @@
+#!/bin/sh
+# Runs the built program, $PROGRAM, on large floors. It starts in an empty folder.
+set -eu
+
+expect_text() {
+  grep -qF -- "$2" "$1" || { echo "expected '$2' in $1, but got: $(head -c 300 "$1")"; exit 1; }
+}
+
+# The largest room. Each side is 33,333 tiles and a third, so 66,666 strips go three to a tile, and
+# the small square in the corner takes one more.
+echo '{"outline": [[-1e7, -1e7], [1e7, -1e7], [1e7, 1e7], [-1e7, 1e7]]}' > largest.json
+"$PROGRAM" largest.json --tile 600x600 --grout 0 --kerf 0 --start -1e7,-1e7 --turns 90 > plan
+expect_text plan 'Tiles needed: 1111111112 (1111088889 whole, 22223 to cut)'
+
+# The largest tile and kerf, turned, and as far from the room as the grid can start.
+"$PROGRAM" largest.json --tile 100000x100000 --grout 0 --kerf 100000 --angle 37 --start 1e7,1e7 > plan
+expect_text plan 'Tile laid: 400000000.00 m²'
+
+# A hall of 100 m by 100 m, with 144 columns of 500 mm by 500 mm.
+awk 'BEGIN {
+  printf "{\"outline\": [[0,0], [100000,0], [100000,100000], [0,100000]], \"holes\": ["
+  for (i = 0; i < 144; i++) {
+    x = 4000 + 8000 * (i % 12); y = 4000 + 8000 * int(i / 12)
+    printf "%s[[%d,%d], [%d,%d], [%d,%d], [%d,%d]]", i ? "," : "", x, y, x + 500, y, x + 500, y + 500, x, y + 500
+  }
+  print "]}"
+}' > hall.json
+for format in text json svg; do
+  "$PROGRAM" hall.json --tile 600x300 --grout 0 --kerf 2.2 --angle 30 --turns 180 --format $format > "hall.$format.out"
+done
+expect_text hall.text.out 'Tile laid: 9964.00 m²'
+count=$(sed -n 's/^Tiles needed: \([0-9]*\) .*/\1/p' hall.text.out)
+expect_text hall.json.out "\"tile_count\":$count,"
+expect_text hall.svg.out "Tiles needed: $count "
+expect_text hall.svg.out '</svg>'
+
+# A plan that can't be written must not look finished.
+if [ -w /dev/full ]; then
+  code=0
+  "$PROGRAM" hall.json --tile 600x600 --grout 3 --kerf 2 > /dev/full 2> err || code=$?
+  [ "$code" = 3 ] || { echo "expected exit code 3, but got $code"; exit 1; }
+  expect_text err 'the plan is incomplete'
+fi
