@@ -13,3 +13,14 @@
 5. A piece is turned only in a way that I allowed.
 6. If I make the cuts in the order given, no cut runs through a piece.
 7. The count is the number of tiles that the plan uses, so I don't run short.
+
+## Other rules
+- Whole tiles are never turned, so laying a piece unturned is always allowed, whatever `--turns` lists.
+- Pieces are turned only by multiples of 90 degrees, even for plain tile.
+- The kerf comes out of the waste, never out of a piece, and none is needed along a tile's own edge.
+- A cut that's stopped at a notch's corner is taken to end there. A round blade's overcut on the underside isn't allowed for.
+- Parts of a tile that meet at only a point are separate pieces.
+- Rows and columns form a straight grid, with no offset between rows.
+- Pieces are numbered row by row from the bottom of the grid, and from left to right. Cut tiles are numbered from 1, and whole tiles follow them.
+- A cut across a very small tip is drawn longer than the stock, so that its direction is clear. Its ends may be off the tile.
+- A field in the room's file other than `outline` and `holes` is refused, so that a misspelled `holes` isn't tiled over.

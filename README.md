@@ -1,3 +1,88 @@
 # tilenest
 
-Fits a rotated tile grid to an irregular room, and plans the cuts.
+Fits a rotated tile grid to an irregular room, and plans the cuts. It tells you how many tiles to order, which tile each piece comes from, how to saw it and where it goes. It reuses an offcut only where the blade's width, the finished face and the pattern allow.
+
+## Running it
+
+    stet build
+    tmp/main examples/bathroom.json --tile 300x300 --grout 3 --kerf 2 --angle 30 --turns 180
+
+The plan begins with the count, which has no allowance for breakage:
+
+    Tiles needed: 81 (46 whole, 35 to cut)
+    Cut pieces: 64 (29 from offcuts)
+    Tile laid: 7.04 m² of 7.29 m² bought
+
+Then come the steps for each tile that's cut, such as these, and last the places of the whole tiles.
+
+    Tile 34
+      Piece 35, 104.7 x 300, from the new tile
+        Mark (63.2, 300) (0, 300) (0, 0) (104.7, 0)
+        Saw (104.7, 0) to (63.2, 300), and keep the offcut for piece 23
+        Lay in row 1, column 11, at (2639.7, 2220.3) (2585, 2188.7) (2735, 1928.9) (2825.7, 1981.3)
+      Piece 23, 228.6 x 132, from the offcut kept for it from piece 35
+        Mark (300, 168) (300, 300) (71.4, 300)
+        Saw (71.4, 300) to (300, 168)
+        Turn 180° counterclockwise, and lay in row -2, column 7, at (2073.8, 650) (2139.8, 535.7) (2337.8, 650)
+
+| Option | Meaning |
+|-|-|
+| `--tile WxH` | The tile's size. The width runs along the grid's rows. |
+| `--grout MM` | The gap between tiles. |
+| `--kerf MM` | The width that the blade destroys, or 0 for a snap cutter. |
+| `--angle DEGREES` | How far the grid is turned counterclockwise about its starting point. The default is 0. |
+| `--start X,Y` | Where the tile in row 0 and column 0 has its lower left corner. The default is `0,0`. |
+| `--turns LIST` | How a piece may be turned between the saw and the floor, in degrees counterclockwise: `180` for a grain, `90,180,270` for plain tile. By default, no piece is turned. |
+| `--format` | `text`, which is the default, `json`, or `svg` for a drawing of the floor and the cut tiles. |
+
+The exit code is 1 for a bad room, 2 for a bad option or an unreadable file, and 3 if the plan couldn't be written.
+
+### The room
+
+A room is a JSON file, or `-` for standard input. All lengths are in millimetres. Seen from above, x runs right and y runs up.
+
+    {
+      "outline": [[0, 0], [3200, 0], [3200, 2400], [0, 2400]],
+      "holes": [[[2050, 650], [2350, 650], [2350, 950], [2050, 950]]]
+    }
+
+Corners may go either way round, and `holes` is optional. Walls have to stay 0.05 mm apart except where they share a corner, so draw a column that touches a wall as part of the outline. Coordinates go up to 10 km either way, and a tile's sides from 1 mm to 100 m.
+
+### The JSON plan
+
+It has `tile_count`, `cut_tiles` and `whole_tiles`. Each of the `whole_tiles` is a run in one `row`, from `first_column` to `last_column`, numbered from `first_tile`. Each of the `cut_tiles` has its number, `tile`, and its `pieces` in the order to cut them:
+
+| Field | Meaning |
+|-|-|
+| `piece` | Its number. |
+| `from_offcut_of` | The piece whose offcut it uses. It's left out for a new tile. |
+| `cuts` | Each has a `path`, with the blade on its right, and `offcut_for` if a later piece needs what falls away. A path with three points is a notch. |
+| `on_tile` | Its `outline` and `holes`, from the tile's lower left corner. |
+| `turn` | The degrees to turn it counterclockwise, besides the grid's angle. |
+| `row`, `column`, `on_floor` | Where it goes: its cell, and the same corners in the room's coordinates. |
+
+## How close it gets
+
+A piece's edges are within 0.01 mm of their true places. JSON gives lengths to 0.001 mm, and the text to 0.1 mm.
+
+The packing is approximate, so a cleverer plan may save a few tiles. The largest pieces go first, each onto the smallest offcut that takes it. Offcuts come from straight cuts across the stock, and from at most one notch in each piece. What comes out of a hole or any other hollow is waste.
+
+A hall of 200 m by 200 m with 432 round columns, in 300 mm tile, takes about 0.2 seconds. The SVG draws every tile, so for that hall it's over 50 MB.
+
+## What's proved, checked and tested
+
+**Proved:**
+- Moving a piece between its cell and its tile never flips it or changes its shape.
+- When a place is found for a piece on an offcut, all of its corners are on that offcut, and its turn is one of those that the search was given.
+- The offcuts from cutting out one piece all lie within the stock that it was cut from, and are at least a kerf apart from each other.
+
+**Checked on every run,** in exact arithmetic, before anything is printed. If the check fails, the program stops with an error. The check itself is only tested.
+- Every piece is cut exactly once, and lies wholly on its tile.
+- No two pieces of a tile overlap, or come closer than the kerf.
+- No piece is turned in a way that `--turns` doesn't allow.
+
+**Only tested,** mostly by judging the JSON plans of random rooms against a separate model:
+- The pieces and whole tiles cover the floor exactly, apart from grout.
+- The cuts can be made in the order given, and none runs through a piece.
+- The tile count, and the printed positions and turns, are right.
+- Offcuts are reused where they can be, bad rooms are refused, and the text and the drawing show the plan. These are tested by examples.
