@@ -76,6 +76,8 @@ proof fn step_spans_kerf(nx: Int, ny: Int, length: Int, dx: Int, dy: Int, kerf: 
     spec along = nx * dx + ny * dy
     spec across = nx * dy - ny * dx
     spec square = nx * nx + ny * ny
+
+    // Lagrange's identity splits the step into its parts along and across the normal.
     prove square * (dx * dx + dy * dy) == along * along + across * across
     shadow_is_shorter(along, across, square, length, dx * dx + dy * dy, kerf)
   }
@@ -94,9 +96,6 @@ proof fn shadow_is_shorter(
   require square * step == along * along + across * across
 
   claim step >= kerf * kerf
-
-  prove along * along >= (kerf * length) * (kerf * length)
-  prove (kerf * length) * (kerf * length) >= square * (kerf * kerf)
 }
 
 fn root_rounded_up(square: Int) -> Int {
