@@ -6,8 +6,9 @@ import ./model { Job, Spot }
 import ./room { Room }
 
 // Corners on a coarse lattice often fall exactly on the tiles' edges and corners. Nudged ones miss
-// them by about the size of a rounding error.
-pub type Corners = on_lattice | nudged | anywhere
+// them by about the size of a rounding error, and chipped ones by enough to leave crumbs and
+// slivers.
+pub type Corners = on_lattice | nudged | chipped | anywhere
 
 pub data Sample { room: Room, grid: Grid }
 
@@ -36,6 +37,7 @@ fn corner(edit rng: Rng, corners: Corners, center: Point, steps: Int) -> Point {
   jitter = match corners {
     :on_lattice => 0
     :nudged => 4
+    :chipped => 500
     :anywhere => 25_000
   }
 

@@ -39,6 +39,15 @@ test "a floor that lies within a grout joint needs no tile" {
   expect lay_out(Room(box_mm(301, 0, 309, 900), []), Grid { ..squares, grout: 10_000 }) == Layout {}
 }
 
+test "a crumb is planned like any other piece" {
+  // The room reaches this many micrometres past its one whole tile, both ways.
+  extra = each(3, 50, 1000)
+  layout = lay_out(Room(rectangle(point(300_000 + extra, 300_000 + extra)), []), squares)
+  expect layout.runs == runs([(0, 0, 0)])
+  expect layout.pieces.map(piece => bounds_of(piece.shape.outline).size())
+    == [point(extra, 300_000), point(300_000, extra), point(extra, extra)]
+}
+
 test "the largest room and tile fit the arithmetic" {
   room = Room(ring_mm([(-10_000_000, -10_000_000), (10_000_000, -10_000_000), (0, 10_000_000)]), [])
   start = point(10_000_000_000, 10_000_000_000)

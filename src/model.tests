@@ -97,10 +97,38 @@ pub fn left_part(polygon: Polygon, a: Spot, b: Spot, margin: F64) -> Polygon {
 }
 
 // The window has to be convex.
-fn shared_area(polygon: Polygon, window: Polygon) -> F64 {
+fn shared_part(polygon: Polygon, window: Polygon) -> Polygon {
   var kept = copy polygon
   for (a, b) in sides(window) { kept = left_part(kept, a, b, 0) }
-  signed_area(kept).abs()
+  kept
+}
+
+fn shared_area(polygon: Polygon, window: Polygon) -> F64 {
+  signed_area(shared_part(polygon, window)).abs()
+}
+
+// Returns a spot in each region that the polygons' sides mark off, however small it is. It slices
+// between each two corners' heights, and takes the middle between each two sides that it meets.
+pub fn spots_in_every_region(polygons: [Polygon]) -> List<Spot> {
+  all_sides = polygons.flat_map(polygon => sides(polygon))
+  middles(all_sides.map(((a, _)) => a.1)).flat_map(y => {
+    crossings = all_sides
+      .filter(((a, b)) => (a.1 > y) != (b.1 > y))
+      .map(((a, b)) => between(a, b, (y - a.1) / (b.1 - a.1)).0)
+    middles(crossings).map(x => (x, y))
+  })
+}
+
+// Values that differ by only a rounding error have nothing between them.
+fn middles(values: [F64]) -> List<F64> {
+  sorted = values.sorted()
+  var found = List<F64>()
+  for index in 1..sorted.size {
+    (low, high) = (sorted[index - 1], sorted[index])
+    if high - low > tolerance / 5 { found.push((low + high) / 2) }
+  }
+
+  found
 }
 
 // A whole tile or a piece where it lies in the room, with its outline first and then its holes.
@@ -135,12 +163,50 @@ fn Job.expect_cover_of(self, tile: Polygon, laid: [Laid]) {
     }
   }
 
+  expect @badly_covered_spot(tile, laid) is none
+}
+
+// A sum of areas would hide a crumb in the rounding of a long edge. So this also looks into each
+// region between the walls and the pieces' edges.
+fn Job.badly_covered_spot(self, tile: Polygon, laid: [Laid]) -> Spot? {
+  var spots = spots_in_every_region(
+    [tile] + @rings.map(ring => shared_part(ring, tile)) + laid.flat_map(piece => piece.rings)
+  ).filter(p => contains([tile], p) and not is_near_border([tile], p, tolerance))
   for across in [0.03, 0.37, 0.71, 0.98] {
     for up in [0.02, 0.29, 0.61, 0.97] {
-      p = between(between(tile[0], tile[1], across), between(tile[3], tile[2], across), up)
-      if is_near_border(@rings, p, tolerance) { continue }
-      expect laid.count(piece => contains(piece.rings, p))
-        == if contains(@rings, p) { 1 } else { 0 }
+      spots.push(between(between(tile[0], tile[1], across), between(tile[3], tile[2], across), up))
     }
   }
+
+  for p in spots {
+    layers = if contains(@rings, p) { 1 } else { 0 }
+    if laid.count(piece => contains(piece.rings, p)) != layers
+        and not is_near_border(@rings, p, tolerance) {
+      return p
+    }
+  }
+
+  none
+}
+
+test "the model notices a crumb that's missing, or laid twice, beside a large piece" {
+  // A partition leaves a strip on the left, and a triangle of 0.005 mm² in the upper right corner.
+  job = Job {
+    rings: [
+      [(-900, -900), (900, -900), (900, 900), (-900, 900)],
+      [(100, -50), (649.9, -50), (249.9, 350), (100, 350)],
+    ],
+    width: 300,
+    height: 300,
+    grout: 0,
+    degrees: 0,
+    start: (0, 0),
+  }
+
+  strip = Laid { cell: (0, 0), rings: [[(0, 0), (100, 0), (100, 300), (0, 300)]] }
+  crumb = Laid { cell: (0, 0), rings: [[(300, 299.9), (300, 300), (299.9, 300)]] }
+  tile = job.tile_at((0, 0))
+  expect job.badly_covered_spot(tile, [strip, crumb]) is none
+  expect job.badly_covered_spot(tile, [strip]) is not none
+  expect job.badly_covered_spot(tile, [strip, crumb, crumb]) is not none
 }
