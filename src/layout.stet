@@ -1,6 +1,7 @@
 // Lays the grid over the whole floor. Only the cells that walls pass through are visited, so the
 // work grows with the length of the walls and not with the area.
 import ./clip { Wall }
+import ./cover
 import ./geometry { Segment, Shape, rectangle, twice_area }
 import ./grid { Cell, Grid }
 import ./room { Room }
@@ -19,6 +20,8 @@ pub data Layout { runs: List<Run> = [], pieces: List<Piece> = [] }
 pub fn Layout.whole_count(self) -> Int { @runs.sum(run => run.count()) }
 
 pub fn lay_out(room: Room, grid: Grid) -> Layout {
+  claim cover.is_exact(room, grid, result)
+
   walls = clip.walls_of(room.floor.mapped(p => grid.from_room(p)))
   var rows = Map<Int, Row>()
   for index, wall in walls {
@@ -30,6 +33,7 @@ pub fn lay_out(room: Room, grid: Grid) -> Layout {
 
   var layout = Layout {}
   for row in rows.values().sorted_by(row => row.number) { layout.add_row(grid, walls, row) }
+  if not cover.is_exact(room, grid, layout) { panic("the layout failed its own check") }
   layout
 }
 
