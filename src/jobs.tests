@@ -7,24 +7,30 @@ import ./room { Room }
 
 // Corners on a coarse lattice often fall exactly on the tiles' edges and corners. Nudged ones miss
 // them by about the size of a rounding error, and chipped ones by enough to leave crumbs and
-// slivers.
-pub type Corners = on_lattice | nudged | chipped | anywhere
+// slivers. A mosaic's tiles are near the smallest that's allowed, where rounding counts for most.
+pub table Corners | step: Int | jitter: Int {
+  on_lattice      | 50_000    | 0
+  nudged          | 50_000    | 4
+  chipped         | 50_000    | 500
+  anywhere        | 50_000    | 25_000
+  mosaic          | 400       | 4
+}
 
 pub data Sample { room: Room, grid: Grid }
 
 pub fn sample(seed: u64, corners: Corners) -> Sample {
   var rng = random.new(seed)
-  grout = pick(edit rng, [0, 0, 1, 3000, 50_000])
+  grout = pick(edit rng, [0, 0, 1, if corners is :mosaic { 3 } else { 3000 }, corners.step])
   grid = Grid {
-    width: pick(edit rng, [200_000, 300_000, 600_000]) - grout,
-    height: pick(edit rng, [200_000, 300_000]) - grout,
+    width: pick(edit rng, [4, 6, 12]) * corners.step - grout,
+    height: pick(edit rng, [4, 6]) * corners.step - grout,
     grout,
     degrees: if rng.chance(0.6) {
       pick(edit rng, [0.0, 0.0, 45.0, 90.0])
     } else {
       rng.float() * 720 - 360
     },
-    start: corner(edit rng, corners, point(0, 0), 3),
+    start: corner(edit rng, corners.step, corners.jitter, point(0, 0), 3),
   }
 
   Sample { room: random_room(edit rng, corners), grid }
@@ -32,24 +38,19 @@ pub fn sample(seed: u64, corners: Corners) -> Sample {
 
 pub fn pick<T: Copy>(edit rng: Rng, choices: [T]) -> T { choices[rng.below(choices.size)] }
 
-// Returns a point at most `steps` times 50 mm from `center` along each axis.
-fn corner(edit rng: Rng, corners: Corners, center: Point, steps: Int) -> Point {
-  jitter = match corners {
-    :on_lattice => 0
-    :nudged => 4
-    :chipped => 500
-    :anywhere => 25_000
-  }
-
+// Returns a point near one that's at most `steps` from `center` along each axis.
+fn corner(edit rng: Rng, step: Int, jitter: Int, center: Point, steps: Int) -> Point {
   point(
-    center.x + rng.between(-steps, steps) * 50_000 + rng.between(-jitter, jitter),
-    center.y + rng.between(-steps, steps) * 50_000 + rng.between(-jitter, jitter),
+    center.x + rng.between(-steps, steps) * step + rng.between(-jitter, jitter),
+    center.y + rng.between(-steps, steps) * step + rng.between(-jitter, jitter),
   )
 }
 
 // Joins random corners, and then undoes each place where the edges cross.
 fn random_ring(edit rng: Rng, corners: Corners, center: Point, steps: Int, count: Int) -> Ring {
-  var ring = List.filled_by(count, _ => corner(edit rng, corners, center, steps)), is_tangled = true
+  var ring =
+    List.filled_by(count, _ => corner(edit rng, corners.step, corners.jitter, center, steps))
+  var is_tangled = true
   while is_tangled {
     is_tangled = false
     for a in 0..count {
@@ -74,7 +75,7 @@ fn random_room(edit rng: Rng, corners: Corners) -> Room {
     }
 
     for _ in 0..12 {
-      center = corner(edit rng, :on_lattice, point(0, 0), steps)
+      center = corner(edit rng, corners.step, 0, point(0, 0), steps)
       (hole_steps, hole_count) = (rng.between(1, 4), rng.between(3, 5))
       hole = random_ring(edit rng, corners, center, hole_steps, hole_count)
       room = Room(room.floor.outline, room.floor.holes + [hole]) catch _ { continue }
