@@ -2,21 +2,27 @@
 import random { Rng }
 import ./geometry { Point, Ring, edge, point }
 import ./grid { Grid }
+import ./layout { lay_out }
 import ./model { Job, Spot }
+import ./nest { nest }
+import ./placement { Turn }
+import ./plan { Plan, Rules }
 import ./room { Room }
 
 // Corners on a coarse lattice often fall exactly on the tiles' edges and corners. Nudged ones miss
 // them by about the size of a rounding error, and chipped ones by enough to leave crumbs and
 // slivers. A mosaic's tiles are near the smallest that's allowed, where rounding counts for most.
-pub table Corners | step: Int | jitter: Int {
-  on_lattice      | 50_000    | 0
-  nudged          | 50_000    | 4
-  chipped         | 50_000    | 500
-  anywhere        | 50_000    | 25_000
-  mosaic          | 400       | 4
+// A drilled room's holes are small, so that a piece often has several.
+pub table Corners | step: Int | jitter: Int | hole_step: Int {
+  on_lattice      | 50_000    | 0           | 50_000
+  nudged          | 50_000    | 4           | 50_000
+  chipped         | 50_000    | 500         | 50_000
+  anywhere        | 50_000    | 25_000      | 50_000
+  mosaic          | 400       | 4           | 400
+  drilled         | 50_000    | 500         | 5000
 }
 
-pub data Sample { room: Room, grid: Grid }
+pub data Sample { room: Room, grid: Grid, rules: Rules }
 
 pub fn sample(seed: u64, corners: Corners) -> Sample {
   var rng = random.new(seed)
@@ -33,10 +39,18 @@ pub fn sample(seed: u64, corners: Corners) -> Sample {
     start: corner(edit rng, corners.step, corners.jitter, point(0, 0), 3),
   }
 
-  Sample { room: random_room(edit rng, corners), grid }
+  Sample { room: random_room(edit rng, corners), grid, rules: random_rules(seed +% 1) }
 }
 
-pub fn pick<T: Copy>(edit rng: Rng, choices: [T]) -> T { choices[rng.below(choices.size)] }
+fn random_rules(seed: u64) -> Rules {
+  var rng = random.new(seed)
+  turns = [Turn.quarter, Turn.half, Turn.three_quarters].filter(_ => rng.chance(0.5))
+  Rules { kerf: pick(edit rng, [0, 1, 2200, 3000, 50_000]), turns }
+}
+
+pub fn Sample.plan(self) -> Plan { nest(@grid, lay_out(@room, @grid), @rules) }
+
+fn pick<T: Copy>(edit rng: Rng, choices: [T]) -> T { choices[rng.below(choices.size)] }
 
 // Returns a point near one that's at most `steps` from `center` along each axis.
 fn corner(edit rng: Rng, step: Int, jitter: Int, center: Point, steps: Int) -> Point {
@@ -47,9 +61,15 @@ fn corner(edit rng: Rng, step: Int, jitter: Int, center: Point, steps: Int) -> P
 }
 
 // Joins random corners, and then undoes each place where the edges cross.
-fn random_ring(edit rng: Rng, corners: Corners, center: Point, steps: Int, count: Int) -> Ring {
-  var ring =
-    List.filled_by(count, _ => corner(edit rng, corners.step, corners.jitter, center, steps))
+fn random_ring(
+  edit rng: Rng,
+  step: Int,
+  jitter: Int,
+  center: Point,
+  steps: Int,
+  count: Int,
+) -> Ring {
+  var ring = List.filled_by(count, _ => corner(edit rng, step, jitter, center, steps))
   var is_tangled = true
   while is_tangled {
     is_tangled = false
@@ -70,14 +90,14 @@ fn random_ring(edit rng: Rng, corners: Corners, center: Point, steps: Int, count
 fn random_room(edit rng: Rng, corners: Corners) -> Room {
   loop {
     (steps, count) = (rng.between(2, 16), rng.between(3, 14))
-    var room = Room(random_ring(edit rng, corners, point(0, 0), steps, count), []) catch _ {
-      continue
-    }
+    outline = random_ring(edit rng, corners.step, corners.jitter, point(0, 0), steps, count)
+    var room = Room(outline, []) catch _ { continue }
 
     for _ in 0..12 {
       center = corner(edit rng, corners.step, 0, point(0, 0), steps)
       (hole_steps, hole_count) = (rng.between(1, 4), rng.between(3, 5))
-      hole = random_ring(edit rng, corners, center, hole_steps, hole_count)
+      hole =
+        random_ring(edit rng, corners.hole_step, corners.jitter, center, hole_steps, hole_count)
       room = Room(room.floor.outline, room.floor.holes + [hole]) catch _ { continue }
     }
 

@@ -1,11 +1,6 @@
 // Judges what the program prints, as an installer would find it: at the saw, and then on the floor.
-import random
-import ./jobs { Corners, pick }
-import ./layout { lay_out }
+import ./jobs { Corners }
 import ./model { Job, Laid, Polygon, contains, is_near_border, sides, tolerance }
-import ./nest { nest }
-import ./placement { Turn }
-import ./plan { Rules }
 
 // The model's own rounding. The kerf gets no more leeway than this.
 const float_error: F64 = 1e-6
@@ -99,19 +94,15 @@ fn expect_sawable(job: Job, tile: TileEntry, kerf: F64) {
 }
 
 fn expect_good_plan(seed: u64, corners: Corners) {
-  var rng = random.new(seed +% 1)
   sample = jobs.sample(seed, corners)
-  turns = [Turn.quarter, Turn.half, Turn.three_quarters].filter(_ => rng.chance(0.5))
-  rules = Rules { kerf: pick(edit rng, [0, 1, 2200, 3000, 50_000]), turns }
-  printed = render(nest(sample.grid, lay_out(sample.room, sample.grid), rules))
-
-  (job, report, kerf) = (sample.job(), json.decode<Report>(printed), F64(rules.kerf) / 1000)
+  (job, kerf) = (sample.job(), F64(sample.rules.kerf) / 1000)
+  report = json.decode<Report>(render(sample.plan()))
   expect_right_numbers(report)
   job.expect_exact_cover(laid_out(job, report))
   for tile in report.cut_tiles {
     expect_sawable(job, tile, kerf)
     for piece in tile.pieces {
-      expect piece.turn == 0 or turns.any(turn => turn.degrees == piece.turn)
+      expect piece.turn == 0 or sample.rules.turns.any(turn => turn.degrees == piece.turn)
       expect_turns_into_place(job, piece)
       for other in tile.pieces {
         if other.piece != piece.piece {

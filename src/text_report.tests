@@ -1,0 +1,141 @@
+// Reads the text back, line by line, against the JSON plan, which json_report.tests judges.
+import json
+import ./jobs { Corners }
+import ./json_report { PieceEntry, Report, ShapeEntry }
+import ./model { Job, Spot, offset_from_line, sides, signed_area }
+import ./samples { numbers_in }
+
+// The text gives lengths to 0.1 mm, and areas to 0.01 m².
+const length_rounding: F64 = 0.0501
+const area_rounding: F64 = 0.0051
+
+// The lines that haven't been read yet, last first, without blank lines or indentation.
+type Reader { lines: List<Text> }
+
+fn Reader.new(text: Str) -> Reader {
+  var lines = List<Text>()
+  for line in reverse text.lines() {
+    if not line.is_blank() { lines.push(line.trim()) }
+  }
+
+  Reader { lines }
+}
+
+fn Reader.expect_line(edit self, line: Str) { expect @lines.pop() == line }
+
+// Expects the next line to be the same as this one, but for the rounding of its numbers.
+fn Reader.expect_about(edit self, line: Str, rounding: F64 = length_rounding) {
+  (pattern, numbers) = numbers_in(@lines.pop() else panic("the text ends before '{line}'"))
+  (exact_pattern, exact_numbers) = numbers_in(line)
+  expect pattern == exact_pattern
+  for index, number in numbers { expect (number - exact_numbers[index]).abs() <= rounding }
+}
+
+fn listed(spots: [Spot], separator: Str = " ") -> Text {
+  spots.map(((x, y)) => "({x.to_fixed(3)}, {y.to_fixed(3)})").join(separator)
+}
+
+fn span(values: [F64]) -> Text {
+  sorted = values.sorted()
+  (sorted[sorted.size - 1] - sorted[0]).to_fixed(3)
+}
+
+// The saw leaves a convex piece, but for a notch. So any other hollow has still to be trimmed.
+fn has_uncut_hollow(piece: PieceEntry) -> Bool {
+  outline = piece.on_tile.outline
+  var count = 0
+  for index, (from, corner) in sides(outline) {
+    if offset_from_line(outline[(index + 2) % outline.size], from, corner) < 0 { count += 1 }
+  }
+
+  count > piece.cuts.count(cut => cut.path.size == 3)
+}
+
+fn Reader.expect_piece(edit self, piece: PieceEntry) {
+  outline = piece.on_tile.outline
+  size = "{span(outline.map(p => p.0))} x {span(outline.map(p => p.1))}"
+  stock = piece.from_offcut_of.map(source => "the offcut kept for it from piece {source}")
+  @expect_about("Piece {piece.piece}, {size}, from {stock else "the new tile"}")
+  @expect_about("Mark {listed(outline)}")
+  for cut in piece.cuts {
+    verb = if cut.path.size == 3 { "Notch" } else { "Saw" }
+    keep = cut.offcut_for.map(next => ", and keep the offcut for piece {next}")
+    @expect_about("{verb} {listed(cut.path, " to ")}{keep else ""}")
+  }
+
+  if has_uncut_hollow(piece) { @expect_line("Trim what's left to the mark") }
+  for hole in piece.on_tile.holes { @expect_about("Cut out the hole {listed(hole)}") }
+
+  lay = if piece.turn == 0 { "Lay" } else { "Turn {piece.turn}° counterclockwise, and lay" }
+  place = "row {piece.row}, column {piece.column}"
+  @expect_about("{lay} in {place}, at {listed(piece.on_floor.outline)}")
+}
+
+fn pieces_of(report: Report) -> List<PieceEntry> { report.cut_tiles.flat_map(tile => tile.pieces) }
+
+fn area(shape: ShapeEntry) -> F64 {
+  signed_area(shape.outline).abs() - shape.holes.sum(hole => signed_area(hole).abs())
+}
+
+fn Reader.expect_summary(edit self, job: Job, report: Report) {
+  whole = report.whole_tiles.sum(run => run.last_column - run.first_column + 1)
+  pieces = pieces_of(report)
+  reused = pieces.count(piece => piece.from_offcut_of is not none)
+  @expect_line("Tiles needed: {report.tile_count} ({whole} whole, {report.cut_tiles.size} to cut)")
+  @expect_line("Cut pieces: {pieces.size} ({reused} from offcuts)")
+
+  laid = (F64(whole) * job.width * job.height + pieces.sum(piece => area(piece.on_tile))) / 1e6
+  bought = F64(report.tile_count) * job.width * job.height / 1e6
+  @expect_about("Tile laid: {laid.to_fixed(6)} m² of {bought.to_fixed(6)} m² bought", area_rounding)
+}
+
+// Returns the JSON plan that the text was compared with.
+fn expect_same_plan(seed: u64, corners: Corners) -> Report {
+  sample = jobs.sample(seed, corners)
+  plan = sample.plan()
+  report = json.decode<Report>(json_report.render(plan))
+  var reader = Reader(render(plan))
+  reader.expect_summary(sample.job(), report)
+
+  if not report.cut_tiles.is_empty() {
+    reader.expect_line("CUT TILES")
+    for line in how_to_read.lines() { reader.expect_line(line) }
+  }
+
+  for tile in report.cut_tiles {
+    reader.expect_line("Tile {tile.tile}")
+    for piece in tile.pieces { reader.expect_piece(piece) }
+  }
+
+  if not report.whole_tiles.is_empty() { reader.expect_line("WHOLE TILES") }
+  for run in report.whole_tiles {
+    (first, last) = (run.first_tile, run.first_tile + run.last_column - run.first_column)
+    reader.expect_line(
+      if first == last {
+        "Tile {first}: row {run.row}, column {run.first_column}"
+      } else {
+        "Tiles {first} to {last}: row {run.row}, columns {run.first_column} to {run.last_column}"
+      }
+    )
+  }
+
+  expect reader.lines.is_empty()
+  report
+}
+
+test "the text says just what the JSON plan does" (seed: u64, corners: Corners) {
+  _ = expect_same_plan(seed, corners)
+}
+
+test "that holds for every turn, and for notches, hollows and several holes" {
+  var pieces = List<PieceEntry>()
+  for seed in 0..40 {
+    pieces.append(pieces_of(expect_same_plan(u64(seed), :drilled)))
+  }
+
+  expect [0, 90, 180, 270].all(turn => pieces.any(piece => piece.turn == turn))
+  expect pieces.any(piece => piece.on_tile.holes.size >= 2)
+  expect pieces.any(piece => not piece.on_tile.holes.is_empty() and piece.turn != 0)
+  expect pieces.any(piece => piece.cuts.any(cut => cut.path.size == 3 and cut.offcut_for != none))
+  expect pieces.any(piece => has_uncut_hollow(piece))
+}
