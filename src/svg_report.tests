@@ -1,10 +1,14 @@
+import json
 import ./geometry { encloses }
 import ./grid { Grid }
+import ./jobs { Corners }
+import ./json_report { PieceEntry, Report, ShapeEntry, TileEntry }
 import ./layout { lay_out }
+import ./model { Job, Polygon, Spot, contains, is_near_border }
 import ./nest { nest }
 import ./plan { Rules }
 import ./room { Room }
-import ./samples { box_mm, ring_mm }
+import ./samples { box_mm, numbers_in, ring_mm }
 
 test "a number is put on its piece, and not in a notch or a hole" {
   l_shape = ring_mm([(0, 0), (300, 0), (300, 20), (20, 20), (20, 300), (0, 300)])
@@ -35,4 +39,156 @@ test "a piece that has to be turned says so on its tile" {
   grid = Grid { width: 300_000, height: 300_000 }
   plan = nest(grid, lay_out(room, grid), Rules { kerf: 2000, turns: [:quarter] })
   expect render(plan, room.floor).count(">↺90°</text>") == 1
+}
+
+// The rest of this file reads the drawing back against the JSON plan, which json_report.tests
+// judges. Places on the page are rounded to 0.01 pixels, and so are those that give its scale.
+const pixel_rounding: F64 = 0.03
+
+// The JSON plan is rounded to this many millimetres.
+const last_digit: F64 = 0.001
+
+data Outline { rings: List<Polygon>, fill: Text }
+data Caption { at: Spot, text: Text }
+
+// The floor, or one cut tile. Its first outline is the floor's or the tile's own.
+data Panel { title: Text, outlines: List<Outline> = [], captions: List<Caption> = [] }
+
+fn between(line: Str, before: Str, after: Str) -> Text {
+  rest = line.cut_text(before).1 else panic("'{line}' has no '{before}'")
+  rest.cut_text(after).0
+}
+
+fn attribute(line: Str, name: Str) -> Text { between(line, " {name}=\"", "\"") }
+
+fn number(line: Str, name: Str) -> F64 {
+  attribute(line, name).to_float() else panic("{name} isn't a number")
+}
+
+fn read_rings(path: Str) -> List<Polygon> {
+  path.split('Z').filter(part => not part.is_empty()).map(part => {
+    (pattern, numbers) = numbers_in(part)
+    expect pattern == "M# #" + "L# #".repeat(numbers.size / 2 - 1)
+    numbers.chunks(2).map(pair => (pair[0], pair[1]))
+  })
+}
+
+fn read_panels(svg: Str) -> List<Panel> {
+  var panels = List<Panel>()
+  for line in svg.lines() {
+    if line.starts_with("<path") {
+      outline = Outline { rings: read_rings(attribute(line, "d")), fill: attribute(line, "fill") }
+      panels[panels.size - 1].outlines.push(outline)
+    } else if line.starts_with("<text") {
+      text = between(line, ">", "<")
+      if text.starts_with("Tile") {
+        panels.push(Panel { title: text })
+      } else {
+        at = (number(line, "x"), number(line, "y"))
+        panels[panels.size - 1].captions.push(Caption { at, text })
+      }
+    }
+  }
+
+  panels
+}
+
+// Returns the lowest x and y, and then the highest.
+fn extent(polygon: [Spot]) -> (Spot, Spot) {
+  (xs, ys) = (polygon.map(p => p.0).sorted(), polygon.map(p => p.1).sorted())
+  ((xs[0], ys[0]), (xs[xs.size - 1], ys[ys.size - 1]))
+}
+
+fn Panel.extent(self) -> (Spot, Spot) { extent(@outlines[0].rings[0]) }
+
+// Expects the panel to show just these shapes, at one scale, with y running up.
+fn Panel.expect_shapes(self, shapes: [List<Polygon>]) {
+  (low, high) = extent(shapes[0][0])
+  (top_left, bottom_right) = @extent()
+  scale = model.distance(top_left, bottom_right) / model.distance(low, high)
+  expect @outlines.map(outline => outline.rings.map(ring => ring.size))
+    == shapes.map(rings => rings.map(ring => ring.size))
+
+  drawn = @outlines.flat_map(outline => outline.rings.join([]))
+  for index, (x, y) in shapes.flat_map(rings => rings.join([])) {
+    wanted = (top_left.0 + (x - low.0) * scale, top_left.1 + (high.1 - y) * scale)
+    expect model.distance(drawn[index], wanted) <= pixel_rounding + scale * last_digit
+  }
+}
+
+// Expects each piece's number to be on that piece. The pieces are the last of the outlines.
+fn Panel.expect_numbers(self, pieces: [PieceEntry]) {
+  captions = @captions.filter(caption => not caption.text.starts_with("↺"))
+  expect captions.map(caption => caption.text) == pieces.map(piece => "{piece.piece}")
+  for index, outline in @outlines.last_items(pieces.size) {
+    at = captions[index].at
+    expect contains(outline.rings, at) or is_near_border(outline.rings, at, 0.5)
+  }
+}
+
+fn rings_of(entry: ShapeEntry) -> List<Polygon> { [entry.outline] + entry.holes }
+
+fn expect_floor_drawn(panel: Panel, job: Job, report: Report) {
+  expect panel.title.starts_with("Tiles needed: {report.tile_count} (")
+  var shapes: List<List<Polygon>> = [job.rings]
+  for run in report.whole_tiles {
+    for column in run.first_column..=run.last_column {
+      shapes.push([job.tile_at((column, run.row))])
+    }
+  }
+
+  pieces = report.cut_tiles.flat_map(tile => tile.pieces)
+  panel.expect_shapes(shapes + pieces.map(piece => rings_of(piece.on_floor)))
+  panel.expect_numbers(pieces)
+}
+
+fn expect_tile_drawn(panel: Panel, job: Job, tile: TileEntry) {
+  expect panel.title == "Tile {tile.tile}"
+  blank: List<Polygon> = [[(0, 0), (job.width, 0), (job.width, job.height), (0, job.height)]]
+  panel.expect_shapes([blank] + tile.pieces.map(piece => rings_of(piece.on_tile)))
+  panel.expect_numbers(tile.pieces)
+
+  // A turn is written just under its piece's number.
+  expect panel.captions.size == tile.pieces.size + tile.pieces.count(piece => piece.turn != 0)
+  for piece in tile.pieces.filter(piece => piece.turn != 0) {
+    index = panel.captions.find_where(caption => caption.text == "{piece.piece}")
+      else panic("a piece has a number")
+    (above, below) = (panel.captions[index], panel.captions[index + 1])
+    expect below.text == "↺{piece.turn}°"
+    expect below.at.0 == above.at.0 and 0 < below.at.1 - above.at.1 < 12
+  }
+}
+
+// No panel may be off the page, or hide another.
+fn expect_all_visible(panels: [Panel], svg: Str) {
+  expect attribute(svg, "viewBox") == "0 0 {attribute(svg, "width")} {attribute(svg, "height")}"
+  extents = panels.map(panel => panel.extent())
+  for index, (low, high) in extents {
+    expect 0 <= low.0 and high.0 <= number(svg, "width")
+    expect 0 <= low.1 and high.1 <= number(svg, "height")
+    expect extents[..index].all(((_, end)) => end.0 < low.0 or end.1 < low.1)
+  }
+}
+
+fn expect_same_plan(seed: u64, corners: Corners) {
+  sample = jobs.sample(seed, corners)
+  plan = sample.plan()
+  (job, report) = (sample.job(), json.decode<Report>(json_report.render(plan)))
+  svg = render(plan, sample.room.floor)
+  panels = read_panels(svg)
+  expect panels.size == 1 + report.cut_tiles.size
+  expect_floor_drawn(panels[0], job, report)
+  for index, tile in report.cut_tiles { expect_tile_drawn(panels[index + 1], job, tile) }
+  expect_all_visible(panels, svg)
+
+  fills = panels[1..].flat_map(panel => panel.outlines[1..].map(outline => outline.fill))
+  expect panels[0].outlines.last_items(fills.size).map(outline => outline.fill) == fills
+}
+
+test "the drawing shows just what the JSON plan says" (seed: u64, corners: Corners) {
+  expect_same_plan(seed, corners)
+}
+
+test "that holds for a run of rooms with many holes and turns" {
+  for seed in 0..20 { expect_same_plan(u64(seed), :drilled) }
 }
