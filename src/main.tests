@@ -1,5 +1,6 @@
 // These tests run the real main on a simulated machine.
 import server/scenarios { CommandResult, run_command, start_command }
+import ./jobs { Corners, Sample }
 
 const closet = `{"outline": [[0, 0], [1000, 0], [1000, 300], [0, 300]]}`
 
@@ -46,6 +47,37 @@ test "pieces are only turned if --turns allows it" with scenarios {
     expect run_command("- {sizes}", input: room).stdout.contains("Tiles needed: 3")
     expect run_command("- {sizes} --turns 180", input: room).stdout.contains("Tiles needed: 3")
     expect run_command("- {sizes} --turns 90,180", input: room).stdout.contains("Tiles needed: 2")
+  })
+}
+
+// Writes a sample out as an installer would give it.
+fn room_file(sample: Sample) -> Text {
+  rings = sample.job().rings
+  "\{\"outline\": {json.encode(rings[0])}, \"holes\": {json.encode(copy rings[1..])}}"
+}
+
+fn options_for(sample: Sample) -> Text {
+  job = sample.job()
+  turns = ["0"] + sample.rules.turns.map(turn => "{turn.degrees}")
+  "--tile {job.width}x{job.height} --grout {job.grout} --kerf {F64(sample.rules.kerf) / 1000}"
+    + " --angle {job.degrees} --start {job.start.0},{job.start.1} --turns {turns.join(",")}"
+}
+
+test "the room and every option reach the plan as they were given" (
+  seed: u64,
+  corners: Corners,
+  format: Format,
+) with scenarios {
+  sample = jobs.sample(seed, corners)
+  stdout = match format {
+    :text => text_report.render(sample.plan())
+    :json => json_report.render(sample.plan())
+    :svg => svg_report.render(sample.plan(), sample.room.floor)
+  }
+
+  with_tool(() => {
+    expect run_command("- {options_for(sample)} --format {format.name}", input: room_file(sample))
+      == CommandResult { stdout }
   })
 }
 
