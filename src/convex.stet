@@ -1,9 +1,8 @@
 // Convex regions. A Side is exact, and decides what fits. A Sketch is in floating point, and only
 // suggests where to look.
 import vectors { Vec2, vec2 }
-import ./geometry { Bounds, Point, Segment, bounds_of, point, rectangle }
+import ./geometry { Bounds, Point, Segment, bounds_of, point, rectangle, squared_distance }
 import ./grid { Gap }
-import ./placement { squared_distance }
 
 // A line and all that's behind it. The normal points outward, and can have any length but 0.
 pub data Side { normal: Point, limit: i128 }

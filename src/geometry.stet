@@ -1,4 +1,5 @@
 // Exact plane geometry. Lengths are whole micrometres, x runs right and y runs up.
+part proofs/hull
 
 pub data Point { x: Int, y: Int }
 
@@ -14,7 +15,20 @@ pub fn Point.dot(self, other: Point) -> i128 { i128(@x) * other.x + i128(@y) * o
 pub fn Point.cross(self, other: Point) -> i128 { i128(@x) * other.y - i128(@y) * other.x }
 
 // This is positive if the path from a through b to c bends left, and 0 if they are in line.
-pub fn bend(a: Point, b: Point, c: Point) -> i128 { b.minus(a).cross(c.minus(a)) }
+pub fn bend(a: Point, b: Point, c: Point) -> i128 {
+  claim result == handedness(a, b, c)
+
+  b.minus(a).cross(c.minus(a))
+}
+
+// A mirror image would negate this.
+pub spec fn handedness(a: Point, b: Point, c: Point) -> Int {
+  (b.x - a.x) * (c.y - a.y) - (b.y - a.y) * (c.x - a.x)
+}
+
+pub spec fn squared_distance(a: Point, b: Point) -> Int {
+  (a.x - b.x) * (a.x - b.x) + (a.y - b.y) * (a.y - b.y)
+}
 
 pub data Bounds { low: Point, high: Point }
 
@@ -142,20 +156,62 @@ pub fn simplified(ring: [Point]) -> Ring {
   kept.map(p => p)
 }
 
+// None of the points is to the right of the line from a through b.
+pub spec fn keeps_on_left(a: Point, b: Point, points: [Point]) -> Bool {
+  every p in points { handedness(a, b, p) >= 0 }
+}
+
 // Returns the smallest convex ring around the points, counterclockwise.
 pub fn convex_hull(points: [Point]) -> Ring {
+  claim every i in 0..result.size {
+    keeps_on_left(result[i], result[(i + 1) % result.size], points)
+  }
+
   sorted = points.sorted_by(p => (p.x, p.y))
-  half_hull(sorted) + half_hull(sorted.reversed())
+  lower = half_hull(sorted, rightward: proof_only(true))
+  upper = half_hull(sorted.reversed(), rightward: proof_only(false))
+  spec hull = lower + upper
+  prove every i in 0..hull.size {
+    keeps_on_left(hull[i], hull[if i + 1 == hull.size { 0 } else { i + 1 }], sorted)
+  }
+
+  lower + upper
 }
 
 // Leaves out the last point, where the other half begins.
-fn half_hull(sorted: [Point]) -> List<Point> {
+fn half_hull(sorted: [Point], rightward: ProofOnly<Bool>) -> List<Point> {
+  proved require is_sweep(sorted, rightward)
+  claim result.is_empty() == (sorted.size < 2)
+  claim every i in 1..result.size { keeps_on_left(result[i - 1], result[i], sorted) }
+  claim if sorted.size >= 2 {
+    result[0] == sorted[0]
+      and keeps_on_left(result[result.size - 1], sorted[sorted.size - 1], sorted)
+  }
+
   var chain = List<Point>()
-  for p in sorted {
+  for at, p in sorted {
+    invariant if at == 0 {
+      chain.is_empty()
+    } else {
+      wraps(chain, sorted[..at], rightward) and chain[chain.size - 1] == sorted[at - 1]
+    }
+
+    invariant (chain.size >= 2) == (at >= 2)
+
     while chain.size >= 2 and bend(chain[chain.size - 2], chain[chain.size - 1], p) <= 0 {
+      invariant if at == 0 {
+        chain.is_empty()
+      } else {
+        wraps(chain, sorted[..at], rightward)
+          and reaches(chain[chain.size - 1], p, sorted[..at], rightward)
+      }
+
+      proof dropping_keeps_reach(chain, sorted[..at], p, rightward)
       _ = chain.pop()
     }
 
+    proof if at > 0 { adding_keeps_wrap(chain, sorted[..at], p, rightward) }
+    prove sorted[..at + 1] == sorted[..at] + [p]
     chain.push(p)
   }
 

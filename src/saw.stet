@@ -5,10 +5,9 @@
 // taken out whole, by two cuts that stop at its corner. Other hollows and holes are shaped last,
 // when the blade can't reach anything that will be used.
 import ./convex { Side, Sketch, Spot, is_behind, left_of, nearest_point, spot }
-import ./geometry { Point, Segment, bend, convex_hull, edge, edges }
+import ./geometry { Point, Segment, bend, convex_hull, edge, edges, squared_distance }
 import ./grid { Gap }
 import ./offcut { Offcut, is_on }
-import ./placement { squared_distance }
 
 // A cut that would take off fewer micrometres than this is within the tolerance, and isn't made.
 const least_trim: F64 = 4
