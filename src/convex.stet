@@ -1,7 +1,9 @@
 // Convex regions. A Side is exact, and decides what fits. A Sketch is in floating point, and only
 // suggests where to look.
 import vectors { Vec2, vec2 }
-import ./geometry { Bounds, Point, Segment, bounds_of, point, rectangle, squared_distance }
+import ./geometry {
+  Bounds, Point, Segment, bounds_of, handedness, point, rectangle, squared_distance,
+}
 import ./grid { Gap }
 
 // A line and all that's behind it. The normal points outward, and can have any length but 0.
@@ -13,6 +15,10 @@ const normal_length = 100_000_000
 
 // Returns the side that's to the left of a segment.
 pub fn left_of(segment: Segment) -> Side {
+  claim every p: Point {
+    is_behind(result, p) == (handedness(segment.from, segment.to, p) >= 0)
+  }
+
   along = segment.direction()
   stretch = normal_length.ceil_div(max(along.x.abs(), along.y.abs()))
   normal = point(along.y * stretch, -along.x * stretch)

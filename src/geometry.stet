@@ -56,6 +56,15 @@ pub fn Bounds.is_within_reach(self, other: Bounds, reach: Int) -> Bool {
 
 pub data Segment { from: Point, to: Point }
 
+// A place on a segment, which is `part` out of `whole` of the way along it. Claims use this to
+// cover the places that lie between whole micrometres too.
+pub spec data Share { part: Int, whole: Int } where 0 <= part <= whole and whole > 0
+
+// Given some measure's values at a segment's ends, returns its value at this place, times `whole`.
+pub spec fn Share.between(self, at_start: Int, at_end: Int) -> Int {
+  (@whole - @part) * at_start + @part * at_end
+}
+
 pub fn Segment.direction(self) -> Point { @to.minus(@from) }
 
 pub fn Segment.bounds(self) -> Bounds { bounds_of([@from, @to]) }

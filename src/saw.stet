@@ -5,7 +5,10 @@
 // taken out whole, by two cuts that stop at its corner. Other hollows and holes are shaped last,
 // when the blade can't reach anything that will be used.
 import ./convex { Side, Sketch, Spot, is_behind, left_of, nearest_point, spot }
-import ./geometry { Point, Segment, bend, convex_hull, edge, edges, squared_distance }
+import ./geometry {
+  Point, Segment, Share, bend, convex_hull, edge, edges, handedness, keeps_on_left,
+  squared_distance,
+}
 import ./grid { Gap }
 import ./offcut { Offcut, is_on }
 
@@ -13,8 +16,40 @@ import ./offcut { Offcut, is_on }
 const least_trim: F64 = 4
 
 // The blade runs along the right of the path, and the piece is on its left. A notch's path has
-// three points, and any other has two.
-pub data Cut { path: List<Point>, leftover: Offcut }
+// three points, and any other has two. The path is rounded, and `course` is the same in exact form.
+pub data Cut { path: List<Point>, course: ProofOnly<Course>, leftover: Offcut }
+
+// A cut takes off what's to the right of both of these lines. A straight cut's are the same.
+pub data Course { first: Segment, second: Segment }
+
+pub spec fn leftness(line: Segment, p: Point) -> Int { handedness(line.from, line.to, p) }
+
+pub spec fn spares_point(course: Course, p: Point) -> Bool {
+  leftness(course.first, p) >= 0 or leftness(course.second, p) >= 0
+}
+
+pub spec fn spares_edge(course: Course, from: Point, to: Point) -> Bool {
+  every share: Share {
+    share.between(leftness(course.first, from), leftness(course.first, to)) >= 0
+      or share.between(leftness(course.second, from), leftness(course.second, to)) >= 0
+  }
+}
+
+pub spec fn spares_outline(course: Course, outline: [Point]) -> Bool {
+  every i in 0..outline.size {
+    spares_point(course, outline[i])
+      and spares_edge(course, outline[i], outline[(i + 1) % outline.size])
+  }
+}
+
+// The whole kerf lies between the leftover and anything that the cut spares.
+pub spec fn leaves_kerf(course: Course, leftover: Offcut, kerf: Int) -> Bool {
+  every p: Point {
+    every q: Point {
+      if spares_point(course, p) and is_on(leftover, q) { squared_distance(p, q) >= kerf * kerf }
+    }
+  }
+}
 
 pub spec fn is_part_of(part: Offcut, whole: Offcut) -> Bool {
   every p: Point {
@@ -37,6 +72,20 @@ pub fn cut_out(stock: Offcut, outline: [Point], kerf: Gap) -> List<Cut> {
     every j in 0..i { are_apart(result[i].leftover, result[j].leftover, kerf) }
   }
 
+  // No cut runs through the piece, and the kerf comes out of the waste.
+  claim every cut in result {
+    spares_outline(cut.course, outline) and leaves_kerf(cut.course, cut.leftover, kerf)
+  }
+
+  // So nothing that's cut from a leftover comes within a kerf of the piece's corners.
+  claim every cut in result {
+    every corner in outline {
+      every q: Point {
+        if is_on(cut.leftover, q) { squared_distance(corner, q) >= kerf * kerf }
+      }
+    }
+  }
+
   hull = convex_hull(outline)
   notch = best_notch(stock, outline, hull, kerf)
 
@@ -44,6 +93,8 @@ pub fn cut_out(stock: Offcut, outline: [Point], kerf: Gap) -> List<Cut> {
   lines = edges(hull)
     .filter(line => line != notch?.mouth)
     .sorted_by(line => -freed_area(stock, line, kerf))
+  prove every line in edges(hull) { keeps_on_left(line.from, line.to, outline) }
+  prove every line in lines { keeps_on_left(line.from, line.to, outline) }
   var rest = copy stock, cuts = List<Cut>()
   for line in lines {
     invariant is_part_of(rest, stock)
@@ -55,26 +106,51 @@ pub fn cut_out(stock: Offcut, outline: [Point], kerf: Gap) -> List<Cut> {
       every j in 0..i { are_apart(cuts[i].leftover, cuts[j].leftover, kerf) }
     }
 
+    invariant every cut in cuts {
+      spares_outline(cut.course, outline) and leaves_kerf(cut.course, cut.leftover, kerf)
+    }
+
     side = left_of(line)
     if rest.sketch.corners.all(corner => side.overshoot(corner) < least_trim) { continue }
     (kept, leftover) = split(rest, side, kerf)
-    cuts.push(Cut { path: path_across(rest.sketch, line, kerf), leftover })
+    spec course = Course { first: line, second: line }
+    proof straight_cut_spares(line, outline)
+    prove leaves_kerf(course, leftover, kerf)
+    cuts.push(Cut {
+      path: path_across(rest.sketch, line, kerf),
+      course: proof_only(course),
+      leftover,
+    })
+
     rest = kept
   }
 
   if notch is some(found) {
     path: List<Point> = [found.mouth.from, found.corner, found.mouth.to]
     (first, second) = found.far_sides(kerf)
-    cuts.push(Cut { path, leftover: rest.behind(first).behind(second) })
+    leftover = rest.behind(first).behind(second)
+    prove leaves_kerf(found.course(), leftover, kerf)
+    cuts.push(Cut { path, course: proof_only(found.course()), leftover })
   }
 
   cuts
+}
+
+proof fn straight_cut_spares(line: Segment, outline: [Point]) {
+  require keeps_on_left(line.from, line.to, outline)
+
+  claim spares_outline(Course { first: line, second: line }, outline)
 }
 
 // Returns what's on each side of the blade, with the side that's given first.
 fn split(stock: Offcut, side: Side, kerf: Gap) -> (Offcut, Offcut) {
   claim is_part_of(result.0, stock) and is_part_of(result.1, stock)
   claim are_apart(result.0, result.1, kerf) and are_apart(result.1, result.0, kerf)
+  claim every p: Point {
+    every q: Point {
+      if is_behind(side, p) and is_on(result.1, q) { squared_distance(p, q) >= kerf * kerf }
+    }
+  }
 
   (stock.behind(side), stock.behind(side.across_kerf(kerf)))
 }
@@ -91,17 +167,69 @@ pub fn largest_leftover(stock: Offcut, outline: [Point], kerf: Gap) -> F64 {
 // it would free.
 data Notch { mouth: Segment, corner: Point, area: F64 = 0 }
 
+fn Notch.course(self) -> Course {
+  Course {
+    first: Segment { from: @mouth.from, to: @corner },
+    second: Segment { from: @corner, to: @mouth.to },
+  }
+}
+
 fn Notch.far_sides(self, kerf: Gap) -> (Side, Side) {
-  (
-    left_of(Segment { from: @mouth.from, to: @corner }).across_kerf(kerf),
-    left_of(Segment { from: @corner, to: @mouth.to }).across_kerf(kerf),
-  )
+  (left_of(@course().first).across_kerf(kerf), left_of(@course().second).across_kerf(kerf))
+}
+
+// No edge can reach into a notch unless the outline crosses itself, but this doesn't rely on that.
+fn Course.avoids(self, outline: [Point]) -> Bool {
+  claim if result { spares_outline(self, outline) }
+
+  for index in 0..outline.size {
+    if not @passes_by(edge(outline, index)) { return false }
+  }
+
+  true
+}
+
+fn Course.passes_by(self, side: Segment) -> Bool {
+  claim if result {
+    spares_point(self, side.from) and spares_edge(self, side.from, side.to)
+  }
+
+  (a, b) = (bend(@first.from, @first.to, side.from), bend(@first.from, @first.to, side.to))
+  (c, d) = (bend(@second.from, @second.to, side.from), bend(@second.from, @second.to, side.to))
+  prove every share: Share {
+    if (a >= 0 and d >= 0 and a * d >= b * c) or (b >= 0 and c >= 0 and b * c >= a * d) {
+      share.between(a, b) >= 0 or share.between(c, d) >= 0
+    }
+  } by {
+    handover(a, b, c, d, share.whole - share.part, share.part)
+    handover(c, d, a, b, share.whole - share.part, share.part)
+  }
+
+  // An edge that goes from behind one line to behind the other has to pass behind the corner.
+  (a >= 0 and b >= 0)
+    or (c >= 0 and d >= 0)
+    or (a >= 0 and d >= 0 and a * d >= b * c)
+    or (b >= 0 and c >= 0 and b * c >= a * d)
+}
+
+// As one measure goes from a to b and another from c to d, the second is up to 0 by the time that
+// the first falls below it. `u` and `v` weigh the two ends.
+proof fn handover(a: Int, b: Int, c: Int, d: Int, u: Int, v: Int) {
+  require u >= 0, v >= 0
+
+  claim if a >= 0 and d >= 0 and a * d >= b * c { u * a + v * b >= 0 or u * c + v * d >= 0 }
+
+  prove (0 - b) * (u * c + v * d) == u * (a * d - b * c) - d * (u * a + v * b)
 }
 
 // Returns the notch that frees the most, of those that beat a straight cut across their mouths.
 fn best_notch(stock: Offcut, outline: [Point], hull: [Point], kerf: Gap) -> Notch? {
+  claim if result is some(notch) { spares_outline(notch.course(), outline) }
+
   var notches = List<Notch>()
   for index, from in outline {
+    invariant every notch in notches { spares_outline(notch.course(), outline) }
+
     (corner, to) = (outline[(index + 1) % outline.size], outline[(index + 2) % outline.size])
     if bend(from, corner, to) >= 0 { continue }
     at = hull.find(from) else continue
@@ -114,7 +242,9 @@ fn best_notch(stock: Offcut, outline: [Point], hull: [Point], kerf: Gap) -> Notc
     (first, second) = notch.far_sides(kerf)
     rest = stock.sketch.clipped(left_of(before)).clipped(left_of(after))
     area = rest.clipped(first).clipped(second).area()
-    if area > freed_area(stock, notch.mouth, kerf) { notches.push(Notch { ..notch, area }) }
+    if area > freed_area(stock, notch.mouth, kerf) and notch.course().avoids(outline) {
+      notches.push(Notch { ..notch, area })
+    }
   }
 
   notches.max_by(notch => notch.area)

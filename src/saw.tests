@@ -42,6 +42,20 @@ test "a small notch is passed over if a straight cut frees more" {
   expect cuts.all(cut => cut.path.size == 2)
 }
 
+test "a notch is taken if an edge passes behind its corner, but not if one passes in front" {
+  chamfer = each(80, 120)
+  cuts = cuts_for(ring_mm([
+    (300, 0),
+    (300, 50),
+    (50, 50),
+    (50, 300),
+    (0, 300),
+    (0, chamfer),
+    (chamfer, 0),
+  ]))
+  expect cuts.any(cut => cut.path.size == 3) == (chamfer == 80)
+}
+
 test "a cut across a tip is drawn out as far as the blade cuts" {
   [cut] = cuts_for([point(0, 0), point(400, 0), point(0, 300)]) else panic("one cut")
   expect cut.path == [point(3600, -2400), point(-1800, 1650)]
