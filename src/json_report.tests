@@ -1,6 +1,6 @@
 // Judges what the program prints, as an installer would find it: at the saw, and then on the floor.
 import ./jobs { Corners }
-import ./model { Job, Laid, Polygon, contains, is_near_border, sides, tolerance }
+import ./model { Job, Laid, Polygon, Spot, contains, is_near_border, sides, tolerance }
 
 // The model's own rounding. The kerf gets no more leeway than this.
 const float_error: F64 = 1e-6
@@ -53,6 +53,27 @@ fn expect_clear(a: Polygon, b: Polygon, kerf: F64) {
   }
 }
 
+// After the cuts, no stock is left beyond any line that touches two of the piece's corners and has
+// the rest on its left, unless that's the mouth of a notch.
+fn expect_freed(piece: PieceEntry, stock: Polygon) {
+  outline = piece.on_tile.outline
+  for a in outline {
+    for b in outline {
+      if a == b or outline.any(p => model.offset_from_line(p, a, b) < -float_error) { continue }
+      if piece.cuts.any(cut => cut.path.size == 3 and has_same_line(cut.path, a, b)) { continue }
+
+      // A needle that's thinner than the tolerance doesn't count.
+      beyond = model.left_part(stock, b, a, tolerance)
+      length = sides(beyond).sum(((from, to)) => model.distance(from, to)) / 2
+      expect model.signed_area(beyond) <= tolerance * length + float_error
+    }
+  }
+}
+
+fn has_same_line(notch: [Spot], a: Spot, b: Spot) -> Bool {
+  [notch[0], notch[2]].all(p => model.offset_from_line(p, a, b).abs() < float_error)
+}
+
 // Follows the plan with a model saw, which keeps only the offcuts that the plan says to keep.
 fn expect_sawable(job: Job, tile: TileEntry, kerf: F64) {
   new_tile: Polygon = [(0, 0), (job.width, 0), (job.width, job.height), (0, job.height)]
@@ -88,6 +109,7 @@ fn expect_sawable(job: Job, tile: TileEntry, kerf: F64) {
     expect piece.on_tile.outline.all(
       p => contains([stock], p) or is_near_border([stock], p, tolerance)
     )
+    expect_freed(piece, stock)
   }
 
   expect shelf.is_empty()
