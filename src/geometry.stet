@@ -1,5 +1,5 @@
 // Exact plane geometry. Lengths are whole micrometres, x runs right and y runs up.
-part proofs/hull
+part proofs/distance, proofs/hull
 
 pub data Point { x: Int, y: Int }
 
@@ -97,13 +97,53 @@ pub fn Segment.is_near_point(self, p: Point, distance: Int) -> Bool {
   across.checked_mul(across) is some(square) and square < limit * along.dot(along)
 }
 
+// Every place on one segment is at least `distance` from every place on the other.
+pub spec fn keep_distance(a: Segment, b: Segment, distance: Int) -> Bool {
+  every s: Share {
+    every t: Share { places_keep_distance(a, s, b, t, distance) }
+  }
+}
+
+// Lengths here are multiplied by both wholes.
+spec fn places_keep_distance(a: Segment, s: Share, b: Segment, t: Share, distance: Int) -> Bool {
+  dx = s.whole * t.between(b.from.x, b.to.x) - t.whole * s.between(a.from.x, a.to.x)
+  dy = s.whole * t.between(b.from.y, b.to.y) - t.whole * s.between(a.from.y, a.to.y)
+  least = s.whole * t.whole * distance
+  dx * dx + dy * dy >= least * least
+}
+
 // Returns true if the segments cross, or come less than `distance` apart.
 pub fn Segment.is_near(self, other: Segment, distance: Int) -> Bool {
-  @crosses(other)
-    or @is_near_point(other.from, distance)
-    or @is_near_point(other.to, distance)
-    or other.is_near_point(@from, distance)
-    or other.is_near_point(@to, distance)
+  claim if not result { keep_distance(self, other, distance) }
+
+  // The shortest way from one to the other is square to one of them, or else joins two ends.
+  (a, b) = (@direction(), other.direction())
+  axes = [
+    point(a.y, -a.x),
+    point(-a.y, a.x),
+    point(b.y, -b.x),
+    point(-b.y, b.x),
+    other.from.minus(@from),
+    other.from.minus(@to),
+    other.to.minus(@from),
+    other.to.minus(@to),
+  ]
+  not axes.any(axis => @has_gap_to(other, axis, distance))
+}
+
+// Returns true if the other segment begins at least `distance` after this one ends, along an axis.
+fn Segment.has_gap_to(self, other: Segment, axis: Point, distance: Int) -> Bool {
+  claim if result { keep_distance(self, other, distance) }
+
+  end = max(axis.dot(@from), axis.dot(@to))
+  start = min(axis.dot(other.from), axis.dot(other.to))
+  gap = start - end
+  if gap < 0 or axis == point(0, 0) { return false }
+  needed = i128(distance) * distance * axis.dot(axis)
+  if gap.checked_mul(gap) is some(square) and square < needed { return false }
+
+  proof gap_keeps_distance(self, other, axis, end, start, distance)
+  true
 }
 
 // A ring lists a polygon's corners in order, without repeating the first.

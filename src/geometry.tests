@@ -28,6 +28,24 @@ test "nearness holds up over kilometres" {
   wall = segment(-10_000_000_000, -10_000_000_000, 10_000_000_000, 10_000_000_000)
   expect not wall.is_near_point(point(10_000_000_000, -10_000_000_000), 50)
   expect wall.is_near_point(point(0, 70), 50) and not wall.is_near_point(point(0, 71), 50)
+  expect wall.is_near(segment(0, 70, -10_000_000_000, 10_000_000_000), 50)
+  expect not wall.is_near(segment(0, 71, -10_000_000_000, 10_000_000_000), 50)
+  expect not wall.is_near(segment(0, 10_000_000_000, -10_000_000_000, 10_000_000_000), 50)
+}
+
+test "two segments are near just if they cross, or an end of one is near the other" {
+  points = List.filled_by(16, index => point(index % 4 * 2, index / 4 * 3))
+  segments = points
+    .flat_map(from => points.map(to => Segment { from, to }))
+    .filter(line => line.from != line.to)
+  distance = each(0, 1, 2, 5)
+  for a in segments {
+    for b in segments {
+      has_near_end = [b.from, b.to].any(p => a.is_near_point(p, distance))
+        or [a.from, a.to].any(p => b.is_near_point(p, distance))
+      expect a.is_near(b, distance) == (a.crosses(b) or has_near_end)
+    }
+  }
 }
 
 test "a point level with a corner is judged like any other" {
