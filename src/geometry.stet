@@ -32,8 +32,14 @@ pub spec fn squared_distance(a: Point, b: Point) -> Int {
 
 pub data Bounds { low: Point, high: Point }
 
+pub spec fn is_in(bounds: Bounds, p: Point) -> Bool {
+  bounds.low.x <= p.x <= bounds.high.x and bounds.low.y <= p.y <= bounds.high.y
+}
+
 pub fn bounds_of(points: [Point]) -> Bounds {
   require not points.is_empty()
+
+  claim every p in points { is_in(result, p) }
 
   var low = points[0], high = points[0]
   for p in points {
@@ -149,12 +155,26 @@ fn Segment.has_gap_to(self, other: Segment, axis: Point, distance: Int) -> Bool 
 // A ring lists a polygon's corners in order, without repeating the first.
 pub type Ring = List<Point>
 
+pub spec fn edge_of(ring: [Point], index: Int) -> Segment {
+  require 0 <= index < ring.size
+
+  Segment { from: ring[index], to: ring[(index + 1) % ring.size] }
+}
+
+pub spec fn rings_keep_distance(a: [Point], b: [Point], distance: Int) -> Bool {
+  every i in 0..a.size {
+    every j in 0..b.size { keep_distance(edge_of(a, i), edge_of(b, j), distance) }
+  }
+}
+
 // Returns the edge that starts at corner `index`.
 pub fn edge(ring: [Point], index: Int) -> Segment {
   Segment { from: ring[index], to: ring[(index + 1) % ring.size] }
 }
 
 pub fn edges(ring: [Point]) -> List<Segment> {
+  claim result.size == ring.size and every i in 0..ring.size { result[i] == edge_of(ring, i) }
+
   List.filled_by(ring.size, index => edge(ring, index))
 }
 

@@ -1,6 +1,43 @@
 // Why a gap along an axis keeps two segments apart.
 part of geometry
 
+// Rings whose boxes are out of reach of each other need no closer look.
+pub proof fn boxes_keep_distance(
+  a: [Point],
+  a_box: Bounds,
+  b: [Point],
+  b_box: Bounds,
+  distance: Int,
+) {
+  require every p in a { is_in(a_box, p) }, every p in b { is_in(b_box, p) }, distance >= 0
+  require a_box.low.x - distance > b_box.high.x
+    or b_box.low.x - distance > a_box.high.x
+    or a_box.low.y - distance > b_box.high.y
+    or b_box.low.y - distance > a_box.high.y
+
+  claim rings_keep_distance(a, b, distance)
+
+  prove every i in 0..a.size {
+    every j in 0..b.size { keep_distance(edge_of(a, i), edge_of(b, j), distance) }
+  } by {
+    spec one = edge_of(a, i)
+    spec other = edge_of(b, j)
+    prove is_in(a_box, one.from)
+      and is_in(a_box, one.to)
+      and is_in(b_box, other.from)
+      and is_in(b_box, other.to)
+    if b_box.low.x - distance > a_box.high.x {
+      gap_keeps_distance(one, other, Point { x: 1, y: 0 }, a_box.high.x, b_box.low.x, distance)
+    } else if a_box.low.x - distance > b_box.high.x {
+      gap_keeps_distance(one, other, Point { x: -1, y: 0 }, -a_box.low.x, -b_box.high.x, distance)
+    } else if b_box.low.y - distance > a_box.high.y {
+      gap_keeps_distance(one, other, Point { x: 0, y: 1 }, a_box.high.y, b_box.low.y, distance)
+    } else {
+      gap_keeps_distance(one, other, Point { x: 0, y: -1 }, -a_box.low.y, -b_box.high.y, distance)
+    }
+  }
+}
+
 spec fn shadow(axis: Point, p: Point) -> Int { axis.x * p.x + axis.y * p.y }
 
 proof fn gap_keeps_distance(
