@@ -1,8 +1,12 @@
+import random { Rng }
 import ./geometry { Shape, point }
 import ./grid { Cell, Grid }
+import ./jobs { spot }
 import ./layout { Layout, Piece }
+import ./model { Polygon, contains, offset_from_line, sides }
 import ./placement { Placement, Turn }
-import ./plan { Rules, Step }
+import ./plan { Rules }
+import ./room { Room }
 import ./samples { box_mm, ring, ring_mm }
 
 // A step that puts a piece's corner this many micrometres from the tile's.
@@ -36,6 +40,11 @@ test "a piece may not overhang its tile" {
   expect passes([[step(0, 0, 0), step(1, 200_000, 200_000)]])
   (x, y) = each((-1, 0), (0, -1), (200_001, 0), (0, 200_001))
   expect not passes([[step(0, 0, 0)], [step(1, x, y)]])
+}
+
+test "a piece may not lie inside another, however far from its edges" {
+  expect not are_clear(box_mm(0, 0, 100, 100), box_mm(40, 40, 60, 60), 3000)
+  expect not are_clear(box_mm(40, 40, 60, 60), box_mm(0, 0, 100, 100), 3000)
 }
 
 test "a turn has to be allowed" {
@@ -76,4 +85,35 @@ test "two boxes are clear just if they are apart along an axis" (
   box = ring([(x, y), (x + w + 1, y), (x + w + 1, y + h + 1), (x, y + h + 1)])
   is_apart = x >= 4 or y >= 4 or x + w + 1 <= 2 or y + h + 1 <= 2
   expect are_clear(box, ring([(2, 2), (4, 2), (4, 4), (2, 4)]), 0) == is_apart
+}
+
+// With so few places for corners, two outlines often touch or share part of an edge.
+fn small_outline(edit rng: Rng) -> Ring {
+  loop {
+    (left, count) = (rng.between(0, 2), rng.between(3, 6))
+    corners = List.filled_by(count, _ => (left + rng.between(0, 3), rng.between(0, 3)))
+    room = Room(ring_mm(corners), []) catch _ { continue }
+    return room.floor.outline
+  }
+}
+
+fn overlap(a: Polygon, b: Polygon) -> Bool {
+  for (p, q) in sides(a) {
+    for (r, s) in sides(b) {
+      if offset_from_line(r, p, q) * offset_from_line(s, p, q) < 0
+          and offset_from_line(p, r, s) * offset_from_line(q, r, s) < 0 {
+        return true
+      }
+    }
+  }
+
+  model.spots_in_every_region([a, b]).any(p => contains([a], p) and contains([b], p))
+}
+
+test "with no kerf, any two outlines are clear just if they share no material" (seed: u64) {
+  var rng = random.new(seed)
+  for _ in 0..50 {
+    (a, b) = (small_outline(edit rng), small_outline(edit rng))
+    expect are_clear(a, b, 0) == not overlap(a.map(p => spot(p)), b.map(p => spot(p)))
+  }
 }
