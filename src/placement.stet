@@ -31,6 +31,25 @@ pub proof fn never_flips_or_stretches(placement: Placement, a: Point, b: Point, 
     == handedness(a, b, c)
 }
 
+// Returns true if turning the step (x, y) counterclockwise by 0, 90, 180 or 270 degrees gives `to`.
+spec fn turns_to(x: Int, y: Int, degrees: Int, to: Point) -> Bool {
+  cos = if degrees == 0 { 1 } else if degrees == 180 { -1 } else { 0 }
+  sin = if degrees == 90 { 1 } else if degrees == 270 { -1 } else { 0 }
+  to.x == x * cos - y * sin and to.y == x * sin + y * cos
+}
+
+// The degrees that a plan prints are those that turn the sawn piece back to fit its cell.
+pub proof fn degrees_turn_it_back(placement: Placement, a: Point, b: Point) {
+  claim turns_to(
+    placement.on_tile(b).x - placement.on_tile(a).x,
+    placement.on_tile(b).y - placement.on_tile(a).y,
+    placement.turn.degrees,
+    b.minus(a),
+  ) by {
+    cases placement.turn
+  }
+}
+
 test "what points right on the tile points up after a quarter turn" {
   expect Turn.all.map(turn => turn.undo(point(0, 1)))
     == [point(0, 1), point(1, 0), point(0, -1), point(-1, 0)]

@@ -24,6 +24,12 @@ pub fn Plan.tile_count(self) -> Int { @layout.whole_count() + @cut_tiles.size }
 pub fn Plan.reused_count(self) -> Int { @layout.pieces.size - @cut_tiles.size }
 
 pub fn Plan.shape_on_tile(self, step: Step) -> Shape {
+  spec needed = @layout.pieces[step.piece].shape
+
+  // What's marked on the tile is the piece's own shape, moved by its placement, holes and all.
+  claim result.outline == needed.outline.map(p => step.placement.on_tile(p))
+  claim result.holes == needed.holes.map(hole => hole.map(p => step.placement.on_tile(p)))
+
   @layout.pieces[step.piece].shape.mapped(p => step.placement.on_tile(p))
 }
 
@@ -34,10 +40,34 @@ pub fn Plan.shape_on_floor(self, step: Step) -> Shape {
 
 pub fn piece_number(index: Int) -> Int { index + 1 }
 
+pub spec fn last_number(entry: (Int, Run)) -> Int {
+  entry.0 + entry.1.last_column - entry.1.first_column
+}
+
 // Pairs each run with the number of its first tile. The cut tiles count from 1, and these follow.
 pub fn Plan.numbered_runs(self) -> List<(Int, Run)> {
+  // Every run is listed, and the numbers go on without a gap or a repeat, up to the count.
+  claim result.size == @layout.runs.size and every i, entry in result { entry.1 == @layout.runs[i] }
+  claim every i, entry in result {
+    entry.0 == 1 + if i == 0 { @cut_tiles.size } else { last_number(result[i - 1]) }
+  }
+
+  claim @tile_count()
+    == if result.last() is some(entry) { last_number(entry) } else { @cut_tiles.size }
+
   var numbered = List<(Int, Run)>(), next = @cut_tiles.size + 1
-  for run in @layout.runs {
+  for at, run in @layout.runs {
+    invariant numbered.size == at and every i, entry in numbered { entry.1 == @layout.runs[i] }
+    invariant every i, entry in numbered {
+      entry.0 == 1 + if i == 0 { @cut_tiles.size } else { last_number(numbered[i - 1]) }
+    }
+
+    invariant next == 1 + if at == 0 { @cut_tiles.size } else { last_number(numbered[at - 1]) }
+    invariant next
+      == 1
+        + @cut_tiles.size
+        + @layout.runs[..at].sum(done => done.last_column - done.first_column + 1)
+
     numbered.push((next, run))
     next += run.count()
   }
