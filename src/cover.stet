@@ -7,6 +7,13 @@ import ./layout { Layout }
 import ./room { Room }
 
 pub fn is_exact(room: Room, grid: Grid, layout: Layout) -> Bool {
+  // No piece reaches into the grout or another cell. The rest of this check is only tested.
+  claim if result {
+    every piece in layout.pieces {
+      every p in piece.shape.outline { 0 <= p.x <= grid.width and 0 <= p.y <= grid.height }
+    }
+  }
+
   var balance = Balance { grid }
   for ring in room.floor.mapped(p => grid.from_room(p)).rings() {
     for wall in edges(ring) {

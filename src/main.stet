@@ -3,6 +3,8 @@ import cli
 import io
 import json
 import system
+import ./audit
+import ./cover
 import ./geometry { Point }
 import ./grid { Grid }
 import ./json_report
@@ -70,6 +72,24 @@ fn report_error(exit_code: u8, message: Str) -> u8 {
 }
 
 fn main() -> u8 {
+  // A plan is only printed if it passed both checks, for the room and the options that were read.
+  claim before render(site, nested, _) {
+    audit.is_sound(nested) and cover.is_exact(site, nested.grid, nested.layout)
+  }
+
+  claim before render(site, nested, _) {
+    any room.parse(_) returned parsed { parsed == site }
+      and any cli.read<Options>(_, _, _, _, _) returned given {
+        identical(nested.grid, given.grid())
+          and nested.rules.kerf == given.kerf.length
+          and nested.rules.turns == given.turns.allowed
+      }
+  }
+
+  claim never uses text_report.render except [render]
+  claim never uses json_report.render except [render]
+  claim never uses svg_report.render except [render]
+
   given = cli.read<Options>("tilenest") catch e { return cli.report(e) }
   text = io.reader_or_stdin(given.room.path()).read_all() catch e { return report_error(2, "{e}") }
 

@@ -11,6 +11,7 @@ import ./saw
 
 pub fn nest(grid: Grid, layout: Layout, rules: Rules) -> Plan {
   claim audit.is_sound(result)
+  claim identical(result.grid, grid) and result.layout == layout and result.rules == rules
 
   plan = Plan { grid, rules, layout, cut_tiles: pack(grid, layout, rules) }
   if not audit.is_sound(plan) { panic("the cutting plan failed its own check") }
