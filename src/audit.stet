@@ -64,7 +64,6 @@ fn cuts_each_piece_once(plan: Plan) -> Bool {
   claim if result { is_each_cut_once(plan) }
 
   cut = plan.cut_tiles.flat_map(tile => tile.steps.map(step => step.piece))
-  spec unsorted = cut
   sorted = cut.sorted()
   if sorted != List.filled_by(plan.layout.pieces.size, index => index) { return false }
 
@@ -74,7 +73,6 @@ fn cuts_each_piece_once(plan: Plan) -> Bool {
         == if 0 <= piece < sorted.size { 1 } else { 0 }
     } by {
       counts_by_tile(plan.cut_tiles, piece)
-      prove sorted.count_of(piece) == unsorted.count_of(piece)
       indexes_come_once(sorted, piece)
     }
   }
@@ -112,16 +110,9 @@ fn all_fit(outlines: [Ring], grid: Grid, kerf: Gap) -> Bool {
 
   boxes = outlines.map(outline => bounds_of(outline))
   for index, box in boxes {
-    invariant every i in 0..index {
-      lies_on_tile(outlines[i], grid)
-        and every j in 0..i { rings_keep_distance(outlines[i], outlines[j], kerf) }
-    }
-
     if box.low.x < 0 or box.low.y < 0 { return false }
     if box.high.x > grid.width or box.high.y > grid.height { return false }
     for earlier in 0..index {
-      invariant every j in 0..earlier { rings_keep_distance(outlines[index], outlines[j], kerf) }
-
       if box.is_within_reach(boxes[earlier], kerf) {
         if not are_clear(outlines[index], outlines[earlier], kerf) { return false }
       } else {

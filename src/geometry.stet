@@ -239,10 +239,6 @@ pub fn convex_hull(points: [Point]) -> Ring {
   sorted = points.sorted_by(p => (p.x, p.y))
   lower = half_hull(sorted, rightward: proof_only(true))
   upper = half_hull(sorted.reversed(), rightward: proof_only(false))
-  spec hull = lower + upper
-  prove every i in 0..hull.size {
-    keeps_on_left(hull[i], hull[if i + 1 == hull.size { 0 } else { i + 1 }], sorted)
-  }
 
   lower + upper
 }
@@ -265,22 +261,16 @@ fn half_hull(sorted: [Point], rightward: ProofOnly<Bool>) -> List<Point> {
       wraps(chain, sorted[..at], rightward) and chain[chain.size - 1] == sorted[at - 1]
     }
 
-    invariant (chain.size >= 2) == (at >= 2)
-
     while chain.size >= 2 and bend(chain[chain.size - 2], chain[chain.size - 1], p) <= 0 {
-      invariant if at == 0 {
-        chain.is_empty()
-      } else {
-        wraps(chain, sorted[..at], rightward)
-          and reaches(chain[chain.size - 1], p, sorted[..at], rightward)
-      }
+      // Dropping a corner leaves no point outside, once the chain goes on to p.
+      invariant wraps(chain, sorted[..at], rightward) or at == 0
+      invariant at == 0 or reaches(chain[chain.size - 1], p, sorted[..at], rightward)
 
       proof dropping_keeps_reach(chain, sorted[..at], p, rightward)
       _ = chain.pop()
     }
 
     proof if at > 0 { adding_keeps_wrap(chain, sorted[..at], p, rightward) }
-    prove sorted[..at + 1] == sorted[..at] + [p]
     chain.push(p)
   }
 

@@ -45,9 +45,7 @@ pub proof fn degrees_turn_it_back(placement: Placement, a: Point, b: Point) {
     placement.on_tile(b).y - placement.on_tile(a).y,
     placement.turn.degrees,
     b.minus(a),
-  ) by {
-    cases placement.turn
-  }
+  )
 }
 
 test "what points right on the tile points up after a quarter turn" {

@@ -57,11 +57,6 @@ pub fn Plan.numbered_runs(self) -> List<(Int, Run)> {
 
   var numbered = List<(Int, Run)>(), next = @cut_tiles.size + 1
   for at, run in @layout.runs {
-    invariant numbered.size == at and every i, entry in numbered { entry.1 == @layout.runs[i] }
-    invariant every i, entry in numbered {
-      entry.0 == 1 + if i == 0 { @cut_tiles.size } else { last_number(numbered[i - 1]) }
-    }
-
     invariant next == 1 + if at == 0 { @cut_tiles.size } else { last_number(numbered[at - 1]) }
     invariant next
       == 1

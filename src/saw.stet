@@ -93,8 +93,6 @@ pub fn cut_out(stock: Offcut, outline: [Point], kerf: Gap) -> List<Cut> {
   lines = edges(hull)
     .filter(line => line != notch?.mouth)
     .sorted_by(line => -freed_area(stock, line, kerf))
-  prove every line in edges(hull) { keeps_on_left(line.from, line.to, outline) }
-  prove every line in lines { keeps_on_left(line.from, line.to, outline) }
   var rest = copy stock, cuts = List<Cut>()
   for line in lines {
     invariant is_part_of(rest, stock)
@@ -115,7 +113,6 @@ pub fn cut_out(stock: Offcut, outline: [Point], kerf: Gap) -> List<Cut> {
     (kept, leftover) = split(rest, side, kerf)
     spec course = Course { first: line, second: line }
     proof straight_cut_spares(line, outline)
-    prove leaves_kerf(course, leftover, kerf)
     cuts.push(Cut {
       path: path_across(rest.sketch, line, kerf),
       course: proof_only(course),
@@ -218,8 +215,6 @@ proof fn handover(a: Int, b: Int, c: Int, d: Int, u: Int, v: Int) {
   require u >= 0, v >= 0
 
   claim if a >= 0 and d >= 0 and a * d >= b * c { u * a + v * b >= 0 or u * c + v * d >= 0 }
-
-  prove (0 - b) * (u * c + v * d) == u * (a * d - b * c) - d * (u * a + v * b)
 }
 
 // Returns the notch that frees the most, of those that beat a straight cut across their mouths.

@@ -22,10 +22,6 @@ pub proof fn boxes_keep_distance(
   } by {
     spec one = edge_of(a, i)
     spec other = edge_of(b, j)
-    prove is_in(a_box, one.from)
-      and is_in(a_box, one.to)
-      and is_in(b_box, other.from)
-      and is_in(b_box, other.to)
     if b_box.low.x - distance > a_box.high.x {
       gap_keeps_distance(one, other, Point { x: 1, y: 0 }, a_box.high.x, b_box.low.x, distance)
     } else if a_box.low.x - distance > b_box.high.x {
@@ -79,6 +75,8 @@ proof fn step_spans_gap(nx: Int, ny: Int, dx: Int, dy: Int, scale: Int, gap: Int
   spec along = nx * dx + ny * dy
   spec across = nx * dy - ny * dx
   spec square = nx * nx + ny * ny
+
+  // Lagrange's identity splits the step into its parts along and across the axis.
   prove square * (dx * dx + dy * dy) == along * along + across * across
   gap_is_shorter(along, across, square, dx * dx + dy * dy, scale, gap, distance)
 }
@@ -102,6 +100,5 @@ proof fn gap_is_shorter(
 
   claim step >= (scale * distance) * (scale * distance)
 
-  prove along * along >= (scale * gap) * (scale * gap)
   prove (scale * gap) * (scale * gap) >= square * ((scale * distance) * (scale * distance))
 }

@@ -45,7 +45,6 @@ proof fn dropping_keeps_reach(chain: [Point], points: [Point], p: Point, rightwa
 
   spec a = chain[chain.size - 2]
   spec b = chain[chain.size - 1]
-  prove keeps_on_left(a, b, points) and precedes(a, b, rightward) and precedes(a, p, rightward)
   if a != b {
     prove every q in points {
       if precedes(a, q, rightward) { handedness(a, p, q) >= 0 }
@@ -64,27 +63,18 @@ proof fn adding_keeps_wrap(chain: [Point], points: [Point], p: Point, rightward:
   claim wraps(chain + [p], points + [p], rightward)
 
   spec b = chain[chain.size - 1]
-  prove precedes(b, p, rightward)
   if chain.size >= 2 {
     spec a = chain[chain.size - 2]
-    prove keeps_on_left(a, b, points) and precedes(a, b, rightward)
     prove every q in points {
       if precedes(q, b, rightward) { handedness(b, p, q) >= 0 }
     } by {
       holds_points_before(a, b, p, q, rightward)
     }
-  } else {
-    prove every q in points { precedes(b, q, rightward) }
   }
 
-  prove keeps_on_left(b, p, points)
   prove every i in 1..chain.size { handedness(chain[i - 1], chain[i], p) >= 0 } by {
-    prove keeps_on_left(chain[i - 1], chain[i], points)
-    prove points.has(b) and points.has(chain[i - 1])
     holds_point_after(chain[i - 1], chain[i], b, p, rightward)
   }
-
-  prove handedness(b, p, p) == 0
 }
 
 // Seen from a, if b is left of p and q is left of b, then q is left of p.
@@ -130,5 +120,6 @@ proof fn turns_add_up(ux: Int, uy: Int, vx: Int, vy: Int, wx: Int, wy: Int, righ
 
   claim ux * wy - uy * wx >= 0
 
+  // The turn from u to w is a weighted sum of the other two, and the weights all have one sign.
   prove (ux * wy - uy * wx) * vx == (ux * vy - uy * vx) * wx + (vx * wy - vy * wx) * ux
 }
