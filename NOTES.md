@@ -4,6 +4,7 @@
 - **Must an edge that meets a grout joint be a factory edge?** SPEC.md names only kerf, face and pattern as limits on reuse, so a sawn edge may end up at a joint.
 - **Is there a gap at the walls?** SPEC.md says that the floor is covered apart from grout, so pieces run right up to the outline. For an expansion gap, draw the outline that much smaller.
 - **What about pieces too thin to cut?** Exact cover wins: they are planned like any other, and the installer can move the grid's starting point to be rid of them.
+- **How is a sharp hollow finished?** No blade can reach a corner that's sharper than a right angle without biting into the piece. The plan only says "Trim what's left to the mark", and leaves the tool to the installer.
 
 ## Rules that must always hold
 1. My pieces cover the floor exactly, apart from grout, even where a corner or a hole splits a tile into several.
@@ -19,6 +20,7 @@
 - Pieces are turned only by multiples of 90 degrees, even for plain tile.
 - The kerf comes out of the waste, never out of a piece, and none is needed along a tile's own edge.
 - A cut that's stopped at a notch's corner is taken to end there. A round blade's overcut on the underside isn't allowed for.
+- A notch that's sharper than a right angle isn't sawn out whole, since the blade would bite into the piece at its corner. It's trimmed like any other hollow, and isn't reused. With no kerf, any notch may be taken.
 - Parts of a tile that meet at only a point are separate pieces.
 - Rows and columns form a straight grid, with no offset between rows.
 - Pieces are numbered row by row from the bottom of the grid, and from left to right. Cut tiles are numbered from 1, and whole tiles follow them.

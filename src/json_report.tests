@@ -53,6 +53,16 @@ fn expect_clear(a: Polygon, b: Polygon, kerf: F64) {
   }
 }
 
+// The blade destroys a strip as wide as the kerf, on the right of its way from start to end.
+fn expect_blade_misses(outline: Polygon, start: Spot, end: Spot, kerf: F64) {
+  (dx, dy) = model.turned((end.0 - start.0, end.1 - start.1), -90)
+  var lost = model.left_part(outline, end, start, tolerance)
+  lost = model.left_part(lost, start, end, tolerance - kerf)
+  lost = model.left_part(lost, start, (start.0 + dx, start.1 + dy), tolerance)
+  lost = model.left_part(lost, (end.0 + dx, end.1 + dy), end, tolerance)
+  expect model.signed_area(lost) <= float_error
+}
+
 // After the cuts, no stock is left beyond any line that touches two of the piece's corners and has
 // the rest on its left, unless that's the mouth of a notch.
 fn expect_freed(piece: PieceEntry, stock: Polygon) {
@@ -92,6 +102,7 @@ fn expect_sawable(job: Job, tile: TileEntry, kerf: F64) {
       )
       var offcut = copy stock
       for index in 1..cut.path.size {
+        expect_blade_misses(piece.on_tile.outline, cut.path[index - 1], cut.path[index], kerf)
         offcut = model.left_part(offcut, cut.path[index], cut.path[index - 1], kerf - last_digit)
       }
 

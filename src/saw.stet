@@ -175,6 +175,13 @@ fn Notch.far_sides(self, kerf: Gap) -> (Side, Side) {
   (left_of(@course().first).across_kerf(kerf), left_of(@course().second).across_kerf(kerf))
 }
 
+// If the corner is sharper than a right angle, a blade that runs up to it along one side bites into
+// the piece on the other.
+fn Notch.is_too_sharp(self, kerf: Gap) -> Bool {
+  bite = -F64(kerf) * heading(@course().first).dot(heading(@course().second))
+  bite >= least_trim
+}
+
 // No edge can reach into a notch unless the outline crosses itself, but this doesn't rely on that.
 fn Course.avoids(self, outline: [Point]) -> Bool {
   claim if result { spares_outline(self, outline) }
@@ -229,7 +236,7 @@ fn best_notch(stock: Offcut, outline: [Point], hull: [Point], kerf: Gap) -> Notc
     if bend(from, corner, to) >= 0 { continue }
     at = hull.find(from) else continue
     notch = Notch { mouth: edge(hull, at), corner }
-    if notch.mouth.to != to { continue }
+    if notch.mouth.to != to or notch.is_too_sharp(kerf) { continue }
 
     // The cuts on either side of the mouth will have been made first.
     (before, after) =

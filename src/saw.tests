@@ -42,6 +42,18 @@ test "a small notch is passed over if a straight cut frees more" {
   expect cuts.all(cut => cut.path.size == 2)
 }
 
+test "a notch is passed over if it's too sharp for the blade to reach its corner" {
+  (sharp, square) = (
+    ring_mm([(0, 0), (300, 0), (300, 300), (150, 149), (0, 300)]),
+    ring_mm([(0, 0), (300, 0), (300, 300), (150, 150), (0, 300)]),
+  )
+  expect cuts_for(sharp).is_empty()
+  expect cuts_for(square).map(cut => cut.path.size) == [3]
+
+  // A snap cutter's line has no width.
+  expect cut_out(new_tile(point(300_000, 300_000)), sharp, 0).map(cut => cut.path.size) == [3]
+}
+
 test "a notch is taken if an edge passes behind its corner, but not if one passes in front" {
   chamfer = each(80, 120)
   cuts = cuts_for(ring_mm([
