@@ -65,24 +65,37 @@ It has `tile_count`, `cut_tiles` and `whole_tiles`. Each of the `whole_tiles` is
 
 A piece's edges are within 0.01 mm of their true places. JSON gives lengths to 0.001 mm, and the text to 0.1 mm.
 
-The packing is approximate, so a cleverer plan may save a few tiles. The largest pieces go first, each onto the smallest offcut that takes it. Offcuts come from straight cuts across the stock, and from at most one notch in each piece. What comes out of a hole or any other hollow is waste.
+The packing is approximate, so a cleverer plan may save a few tiles. The largest pieces go first, each onto the smallest offcut that takes it. Offcuts come from straight cuts across the stock, and from at most one notch in each piece, if it's wide enough for the blade to reach its corner. What comes out of a hole or any other hollow is waste.
 
 A hall of 200 m by 200 m with 432 round columns, in 300 mm tile, takes about 0.2 seconds. The SVG draws every tile, so for that hall it's over 50 MB.
 
 ## What's proved, checked and tested
 
-**Proved:**
-- Moving a piece between its cell and its tile never flips it or changes its shape.
-- When a place is found for a piece on an offcut, all of its corners are on that offcut, and its turn is one of those that the search was given.
-- The offcuts from cutting out one piece all lie within the stock that it was cut from, and are at least a kerf apart from each other.
+The proofs are about the plan in whole micrometres, in runs that finish. Turning it into text, JSON or a drawing is only tested, and so is the grid's rotation.
 
-**Checked on every run,** in exact arithmetic, before anything is printed. If the check fails, the program stops with an error. The check itself is only tested.
-- Every piece is cut exactly once, and lies wholly on its tile.
-- No two pieces of a tile overlap, or come closer than the kerf.
+**Proved:**
+- The shape that's marked on a tile is the piece's own, holes and all, never flipped or stretched. Turning it by the plan's degrees lines it up with its cell.
+- When a place is found for a piece on an offcut, all of its corners are on that offcut, and its turn is one of those that the search was given.
+- No part of a piece's outline is on the waste side of any of its own cuts, and each cut's offcut is a full kerf from all that's on the piece's side. This is about a cut's exact line. The rounded ends that are printed, and the blade's width at a notch's corner, are only tested.
+- The offcuts from cutting out one piece all lie within the stock that it was cut from, and are at least a kerf apart from each other.
+- The whole tiles' numbers follow the cut tiles' without a gap or a repeat, and the last is the count.
+- A plan is only printed if it passed both checks below, for the room and the options that were read.
+
+**Checked on every run,** in exact arithmetic, before anything is printed. If a check fails, the program stops with an error. That a good plan passes is only tested.
+
+The cutting plan is audited, and it's proved that in any plan that passes:
+- Every piece is cut exactly once, and its outline lies on its tile.
+- The outlines of any two pieces of a tile are a full kerf apart, all along their edges.
 - No piece is turned in a way that `--turns` doesn't allow.
 
-**Only tested,** mostly by judging the JSON plans of random rooms against a separate model:
-- The pieces and whole tiles cover the floor exactly, apart from grout.
-- The cuts can be made in the order given, and none runs through a piece.
-- The tile count, and the printed positions and turns, are right.
-- Offcuts are reused where they can be, bad rooms are refused, and the text and the drawing show the plan. These are tested by examples.
+The audit also checks that no piece lies inside another, and that pieces don't overlap when there's no kerf. That part of it is only tested.
+
+The layout is checked to cover the floor exactly, apart from grout, down to the smallest crumb. The floor is first turned onto the grid and rounded to micrometres, and a corner within 0.002 mm of a tile's edge is moved onto it. It's proved that in a layout that passes, no piece's outline leaves its cell's tile. The rest of this check is only tested.
+
+**Only tested,** on random rooms:
+- The JSON plan is judged by a separate model. Its pieces and whole tiles cover the room as it was given, to 0.01 mm, and its count, positions and turns are right.
+- A model saw follows that plan. The cuts can be made in the order given, they free each piece, and the blade runs through none. Trimming a hollow and cutting out a hole aren't modeled.
+- The text and the drawing are read back, and show the same plan as the JSON.
+- The room and each option mean the same to the command as to those tests.
+
+That offcuts are reused where they can be, and that bad rooms and options are refused, is tested by examples.
