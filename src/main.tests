@@ -131,6 +131,16 @@ test "a sliver is planned, and its width isn't shown as 0" with scenarios {
   })
 }
 
+test "the cut for a tiny chip off a corner has two different ends" with scenarios {
+  room = `{"outline": [[0, 0], [300, 0], [300, 299.96], [299.96, 300], [0, 300]]}`
+  with_tool(() => {
+    printed = run_command("- {sizes}", input: room).stdout
+    [cut] = printed.lines().filter_map(line => line.strip_prefix("    Saw ")) else panic("one cut")
+    (start, end) = cut.cut_text(" to ")
+    expect end is some(other) and other != start
+  })
+}
+
 test "a hollow that isn't a simple notch is trimmed last" with scenarios {
   room = `{"outline": [[0,0], [300,0], [300,300], [200,300], [200,99], [99,99], [99,300], [0,300]]}`
   with_tool(() => {
