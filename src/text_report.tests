@@ -9,6 +9,9 @@ import ./samples { numbers_in }
 const length_rounding: F64 = 0.0501
 const area_rounding: F64 = 0.0051
 
+// How far README.md lets a straight cut in the text point from its true direction.
+const most_degrees_off: F64 = 2
+
 // The lines that haven't been read yet, last first, without blank lines or indentation.
 type Reader { lines: List<Text> }
 
@@ -138,4 +141,38 @@ test "that holds for every turn, and for notches, hollows and several holes" {
   expect pieces.any(piece => not piece.on_tile.holes.is_empty() and piece.turn != 0)
   expect pieces.any(piece => piece.cuts.any(cut => cut.path.size == 3 and cut.offcut_for != none))
   expect pieces.any(piece => has_uncut_hollow(piece))
+}
+
+// The blade's side is given by a line's direction, so rounding may not take that away.
+fn expect_clear_directions(seed: u64, corners: Corners) {
+  plan = jobs.sample(seed, corners).plan()
+  cuts = pieces_of(json.decode<Report>(json_report.render(plan))).flat_map(piece => piece.cuts)
+  text = render(plan)
+  lines = text.lines().filter(line => line.contains("Saw (") or line.contains("Notch ("))
+  expect lines.size == cuts.size
+  for index, cut in cuts {
+    numbers = numbers_in(lines[index]).1
+    shown = List.filled_by(cut.path.size, at => (numbers[2 * at], numbers[2 * at + 1]))
+    for at in 1..shown.size { expect shown[at - 1] != shown[at] }
+
+    // A notch stops at the mark's corners, but a straight cut carries on the way that it points.
+    if shown.size == 2 {
+      error = bearing(shown[0], shown[1]) - bearing(cut.path[0], cut.path[1])
+      expect error.cos() >= most_degrees_off.to_radians().cos()
+    }
+  }
+}
+
+fn bearing(from: Spot, to: Spot) -> F64 { (to.1 - from.1).atan2(to.0 - from.0) }
+
+test "a cut in the text shows which way to saw" (seed: u64, corners: Corners) {
+  expect_clear_directions(seed, corners)
+}
+
+test "that holds for chips, crumbs and mosaic tiles" {
+  for seed in 0..40 {
+    for corners in [Corners.nudged, :chipped, :mosaic] {
+      expect_clear_directions(u64(seed), corners)
+    }
+  }
 }
