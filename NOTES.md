@@ -20,9 +20,10 @@
 - Pieces are turned only by multiples of 90 degrees, even for plain tile.
 - The kerf comes out of the waste, never out of a piece, and none is needed along a tile's own edge.
 - A cut that's stopped at a notch's corner is taken to end there. A round blade's overcut on the underside isn't allowed for.
-- A notch that's sharper than a right angle isn't sawn out whole, since the blade would bite into the piece at its corner. It's trimmed like any other hollow, and isn't reused. With no kerf, any notch may be taken.
+- A notch that's sharper than a right angle isn't sawn out whole, since the blade would bite into the piece at its corner. It's trimmed like any other hollow, and isn't reused. With no kerf, no notch is too sharp.
+- A notch with a side under 0.2 mm is too small to mark, so it's trimmed too.
 - Parts of a tile that meet at only a point are separate pieces.
 - Rows and columns form a straight grid, with no offset between rows.
 - Pieces are numbered row by row from the bottom of the grid, and from left to right. Cut tiles are numbered from 1, and whole tiles follow them.
-- A cut across a very small tip is drawn longer than the stock, so that its direction is clear. Its ends may be off the tile.
+- A cut across a very small tip is drawn longer than the stock, and at least 5 mm long, so that its direction is clear. Its ends may be off the tile.
 - A field in the room's file other than `outline` and `holes` is refused, so that a misspelled `holes` isn't tiled over.

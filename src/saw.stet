@@ -15,6 +15,11 @@ import ./offcut { Offcut, is_on }
 // A cut that would take off fewer micrometres than this is within the tolerance, and isn't made.
 const least_trim: F64 = 4
 
+// A tile is marked to 0.1 mm. At these lengths, in micrometres, that still gives a straight cut's
+// direction to 2 degrees, and keeps a notch's three points apart.
+const least_path: F64 = 5000
+const least_notch_side: F64 = 200
+
 // The blade runs along the right of the path, and the piece is on its left. A notch's path has
 // three points, and any other has two. The path is rounded, and `course` is the same in exact form.
 pub data Cut { path: List<Point>, course: ProofOnly<Course>, leftover: Offcut }
@@ -182,6 +187,12 @@ fn Notch.is_too_sharp(self, kerf: Gap) -> Bool {
   bite >= least_trim
 }
 
+fn Notch.is_too_small(self) -> Bool {
+  [@course().first, @course().second].any(
+    side => spot(side.direction()).length() < least_notch_side
+  )
+}
+
 // No edge can reach into a notch unless the outline crosses itself, but this doesn't rely on that.
 fn Course.avoids(self, outline: [Point]) -> Bool {
   claim if result { spares_outline(self, outline) }
@@ -236,7 +247,7 @@ fn best_notch(stock: Offcut, outline: [Point], hull: [Point], kerf: Gap) -> Notc
     if bend(from, corner, to) >= 0 { continue }
     at = hull.find(from) else continue
     notch = Notch { mouth: edge(hull, at), corner }
-    if notch.mouth.to != to or notch.is_too_sharp(kerf) { continue }
+    if notch.mouth.to != to or notch.is_too_sharp(kerf) or notch.is_too_small() { continue }
 
     // The cuts on either side of the mouth will have been made first.
     (before, after) =
@@ -257,11 +268,13 @@ fn freed_area(stock: Offcut, line: Segment, kerf: Gap) -> F64 {
 }
 
 // Extends a line from one edge of the stock to the other. Across a tip, that may be too short to
-// show the direction in which the blade has to go, so there it runs as far as the blade cuts.
+// show the direction in which the blade has to go, so there it runs as far as the blade cuts. If
+// it's still too short, it's drawn out at both ends.
 fn path_across(stock: Sketch, line: Segment, kerf: Gap) -> List<Point> {
   (marked, sawn) = (stretch_in(stock, line, 0), stretch_in(stock, line, kerf))
   (start, end) = if sawn.1 - sawn.0 > 2 * (marked.1 - marked.0) { sawn } else { marked }
-  [start, end].map(along => nearest_point(spot(line.from) + heading(line) * along))
+  extra = max(least_path - (end - start), 0) / 2
+  [start - extra, end + extra].map(along => nearest_point(spot(line.from) + heading(line) * along))
 }
 
 // Returns how far along the line a band of this width, on its right, enters and leaves the stock.

@@ -72,3 +72,16 @@ test "a cut across a tip is drawn out as far as the blade cuts" {
   [cut] = cuts_for([point(0, 0), point(400, 0), point(0, 300)]) else panic("one cut")
   expect cut.path == [point(3600, -2400), point(-1800, 1650)]
 }
+
+test "a cut that's shorter than 5 mm is drawn out at both ends" {
+  cuts = cut_out(new_tile(point(300_000, 1000)), box_mm(0, 0, 100, 1), each(0, 3000))
+  expect cuts.map(cut => cut.path) == [ring_mm([(100, -2), (100, 3)])]
+}
+
+test "a notch is passed over if one of its sides is too short to mark" {
+  depth = each(199, 200)
+  notch: List<Point> = [point(300_000, 300_000 - depth), point(9000, 300_000 - depth)]
+  outline = ring_mm([(9, 300), (0, 300), (0, 0), (300, 0)]) + notch
+  cuts = cut_out(new_tile(point(300_000, 300_000)), outline, 0)
+  expect cuts.any(cut => cut.path.size == 3) == (depth == 200)
+}
