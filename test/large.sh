@@ -2,6 +2,9 @@
 # Runs the built program, $PROGRAM, on large floors. It starts in an empty folder.
 set -eu
 
+# Each run takes about a second at most, so one that needs this many has gone wrong.
+ulimit -t 30
+
 expect_text() {
   grep -qF -- "$2" "$1" || { echo "expected '$2' in $1, but got: $(head -c 300 "$1")"; exit 1; }
 }
@@ -11,6 +14,12 @@ expect_text() {
 echo '{"outline": [[-1e7, -1e7], [1e7, -1e7], [1e7, 1e7], [-1e7, 1e7]]}' > largest.json
 "$PROGRAM" largest.json --tile 600x600 --grout 0 --kerf 0 --start -1e7,-1e7 --turns 90 > plan
 expect_text plan 'Tiles needed: 1111111112 (1111088889 whole, 22223 to cut)'
+
+# Here 66,666 strips of 160 mm take a tile each, and leave offcuts that are no use to the 66,666
+# level strips of 100 mm. Those go two to a tile, and the corner takes one more.
+echo '{"outline": [[-1e7, -1e7], [9999960, -1e7], [9999960, 9999900], [-1e7, 9999900]]}' > strips.json
+"$PROGRAM" strips.json --tile 300x300 --grout 0 --kerf 2 --start -1e7,-1e7 > plan
+expect_text plan 'Tiles needed: 4444455556 (4444355556 whole, 100000 to cut)'
 
 # The largest tile and kerf, turned, and as far from the room as the grid can start.
 "$PROGRAM" largest.json --tile 100000x100000 --grout 0 --kerf 100000 --angle 37 --start 1e7,1e7 > plan
