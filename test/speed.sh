@@ -1,0 +1,38 @@
+#!/bin/sh
+# Long walls and rows of columns leave the same offcuts over and over. This runs the built program,
+# $PROGRAM, on such floors, to see that the time doesn't grow with the square of their pieces.
+set -eu
+
+# Each run takes a second or two. Most would go over if every piece were tried on every offcut.
+ulimit -t 30
+
+# Prints a hall with 3,600 columns, each with this many sides.
+hall() {
+  awk -v sides="$1" 'BEGIN {
+    printf "{\"outline\": [[0,0], [486000,0], [486000,486000], [0,486000]], \"holes\": ["
+    for (i = 0; i < 3600; i++) {
+      x = 4000 + 8100 * (i % 60); y = 4000 + 8100 * int(i / 60)
+      printf "%s[", i ? "," : ""
+      for (j = 0; j < sides; j++) {
+        angle = 6.283185307 * (j + 0.5) / sides
+        printf "%s[%.0f,%.0f]", j ? "," : "", x + 400 * cos(angle), y + 400 * sin(angle)
+      }
+      printf "]"
+    }
+    print "]}"
+  }'
+}
+
+echo '{"outline": [[0, 0], [3e6, 0], [3e6, 3e6], [0, 3e6]]}' > square.json
+echo '{"outline": [[0, 0], [4e6, 0], [0, 3.08e6]]}' > wedge.json
+hall 4 > square_columns.json
+hall 32 > round_columns.json
+
+code=0
+for room in square wedge square_columns round_columns; do
+  for options in '--start 0,0' '--start 47,67' '--start 30,15 --turns 180'; do
+    "$PROGRAM" $room.json --tile 97x97 --grout 3 --kerf 2 $options > plan ||
+      { echo "$room.json with $options didn't finish"; code=1; }
+  done
+done
+exit $code
