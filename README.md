@@ -67,7 +67,7 @@ A piece's edges are within 0.01 mm of their true places. JSON gives lengths to 0
 
 The packing is approximate, so a cleverer plan may save a few tiles. The largest pieces go first, each onto the smallest offcut that takes it. Offcuts come from straight cuts across the stock, and from at most one notch in each piece, if it's wide enough for the blade to reach its corner. What comes out of a hole or any other hollow is waste.
 
-A hall of 200 m by 200 m with 432 round columns, in 300 mm tile, takes about 0.2 seconds. The SVG draws every tile, so for that hall it's over 50 MB.
+A hall of 200 m by 200 m with 432 round columns, in 300 mm tile, takes about 0.2 seconds. Where unused offcuts pile up and no two are alike, the time grows with the square of the cut pieces: a wedge of 2 km with 11,500 of them takes 5 seconds. The SVG draws every tile, so for that hall it's over 50 MB.
 
 ## What's proved, checked and tested
 

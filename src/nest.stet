@@ -40,8 +40,12 @@ fn pack(grid: Grid, layout: Layout, rules: Rules) -> List<CutTile> {
   bench.tiles
 }
 
-// An offcut that's waiting to be used, and the cut in the plan that leaves it.
-data Spare { offcut: Offcut, area: F64, tile: Int, step: Int, cut: Int }
+// An offcut that's waiting to be used, named by the cut in the plan that leaves it.
+data Spare { tile: Int, step: Int, cut: Int }
+
+// Spares that are the same part of their tiles, oldest first. A long wall or a row of columns
+// leaves a great many, and a piece only has to be tried on one.
+data Stack { offcut: Offcut, area: F64, spares: Deque<Spare> = Deque() }
 
 type Bench {
   tile_size: Point,
@@ -49,17 +53,20 @@ type Bench {
   turns: List<Turn>,
   least_useful_area: F64,
   tiles: List<CutTile> = [],
-  spares: List<Spare> = [],  // from the smallest to the largest
+  stacks: List<Stack> = [],  // from the smallest offcut to the largest, and none is empty
 }
 
 fn Bench.cut(edit self, piece: Int, outline: [Point], area: F64) {
-  for index in @spares.partition_point(spare => spare.area < area)..@spares.size {
-    placement = @best_placement(@spares[index].offcut, outline) else continue
-    spare = @spares.remove(index)
+  for index in @stacks.partition_point(stack => stack.area < area)..@stacks.size {
+    placement = @best_placement(@stacks[index].offcut, outline) else continue
+    stock = @stacks[index].offcut
+    spare = @stacks[index].spares.pop_front() else panic("no stack is empty")
+    if @stacks[index].spares.is_empty() { _ = @stacks.remove(index) }
+
     edit source = @tiles[spare.tile].steps[spare.step]
     source.cuts[spare.cut].kept_for = piece
     step = Step { piece, source: source.piece, placement, cuts: [] }
-    return @add_step(spare.tile, step, spare.offcut, outline)
+    return @add_step(spare.tile, step, stock, outline)
   }
 
   stock = new_tile(@tile_size)
@@ -77,20 +84,27 @@ fn Bench.best_placement(self, stock: Offcut, outline: [Point]) -> Placement? {
   })
 }
 
-// Fills in the step's cuts, and keeps the leftovers that some piece might fit on.
+// Fills in the step's cuts, and keeps their leftovers.
 fn Bench.add_step(edit self, tile: Int, take step: Step, stock: Offcut, outline: [Point]) {
   for index, cut in saw.cut_out(stock, outline.map(p => step.placement.on_tile(p)), @rules.kerf) {
     step.cuts.push(SawCut { path: cut.path })
-    area = cut.leftover.sketch.area()
-    if area < @least_useful_area { continue }
-    @spares.insert(@spares.partition_point(spare => spare.area <= area), Spare {
-      offcut: cut.leftover,
-      area,
-      tile,
-      step: @tiles[tile].steps.size,
-      cut: index,
-    })
+    @keep(cut.leftover, Spare { tile, step: @tiles[tile].steps.size, cut: index })
   }
 
   @tiles[tile].steps.push(step)
+}
+
+// Puts a leftover on its stack, unless it's too small for any piece.
+fn Bench.keep(edit self, offcut: Offcut, spare: Spare) {
+  area = offcut.sketch.area()
+  if area < @least_useful_area { return }
+
+  first = @stacks.partition_point(stack => stack.area < area)
+  end = @stacks.partition_point(stack => stack.area <= area)
+  if edit @stacks[first..end].first_where(other => other.offcut == offcut) is some(stack) {
+    stack.spares.push_back(spare)
+  } else {
+    @stacks.insert(end, Stack { offcut, area })
+    @stacks[end].spares.push_back(spare)
+  }
 }

@@ -23,6 +23,26 @@ test "an offcut's own offcut is reused, and each says which piece it's for" {
   expect plan.cut_tiles[0].steps.map(step => step.cuts.map(cut => cut.kept_for)) == [[1], [2], []]
 }
 
+test "like offcuts are each used once, oldest first" {
+  plan = plan_for(
+    List.filled(3, box_mm(0, 0, 200, 300)) + List.filled(4, box_mm(0, 0, 90, 300)),
+    kerf: 3000,
+  )
+  expect plan.cut_tiles.map(tile => tile.steps.map(step => step.piece))
+    == [[0, 3], [1, 4], [2, 5], [6]]
+}
+
+test "offcuts with the same area aren't taken for each other" {
+  strips = [
+    box_mm(0, 0, 200, 300),
+    box_mm(0, 0, 300, 200),
+    box_mm(0, 0, 300, 90),
+    box_mm(0, 0, 90, 300),
+  ]
+  expect plan_for(strips, kerf: 3000).cut_tiles.map(tile => tile.steps.map(step => step.piece))
+    == [[0, 3], [1, 2]]
+}
+
 test "an upright strip shares a tile with a level one only by a quarter turn" {
   strips = [box_mm(0, 0, 100, 300), box_mm(0, 0, 300, 100)]
   expect plan_for(strips, kerf: 3000, turns: [:half]).tile_count() == 2
