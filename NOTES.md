@@ -5,6 +5,7 @@
 - **Is there a gap at the walls?** SPEC.md says that the floor is covered apart from grout, so pieces run right up to the outline. For an expansion gap, draw the outline that much smaller.
 - **What about pieces too thin to cut?** Exact cover wins: they are planned like any other, and the installer can move the grid's starting point to be rid of them.
 - **How is a sharp hollow finished?** No blade can reach a corner that's sharper than a right angle without biting into the piece. The plan only says "Trim what's left to the mark", and leaves the tool to the installer.
+- **Are sizes to 0.001 mm fine enough?** Some fractions of an inch aren't, and are rounded, so the grid drifts by up to 0.001 mm a tile. The alternatives are to refuse them, or to work in finer units.
 
 ## Rules that must always hold
 1. My pieces cover the floor exactly, apart from grout, even where a corner or a hole splits a tile into several.

@@ -63,7 +63,9 @@ It has `tile_count`, `cut_tiles` and `whole_tiles`. Each of the `whole_tiles` is
 
 ## How close it gets
 
-A piece's edges are within 0.01 mm of their true places. JSON gives lengths to 0.001 mm, and the text to 0.1 mm. Even so, a straight cut in the text points within 2° of its true direction.
+Every length that you give is first rounded to 0.001 mm. For the tile and the grout that adds up along a row: a gap of 1.5875 mm is laid as 1.588, which comes to 0.2 mm over 400 tiles.
+
+With those lengths, a piece's edges are within 0.01 mm of their true places. JSON gives lengths to 0.001 mm, and the text to 0.1 mm. Even so, a straight cut in the text points within 2° of its true direction.
 
 The packing is approximate, so a cleverer plan may save a few tiles. The largest pieces go first, each onto the smallest offcut that takes it. Offcuts come from straight cuts across the stock, and from at most one notch in each piece, if it's wide enough for the blade to reach its corner. What comes out of a hole or any other hollow is waste.
 

@@ -50,6 +50,15 @@ test "pieces are only turned if --turns allows it" with scenarios {
   })
 }
 
+test "sizes are rounded to 0.001 mm before the grid is laid" with scenarios {
+  // With a gap of just 1/16 inch, the last piece would begin at 9985.4.
+  room = `{"outline": [[0, 0], [10000, 0], [10000, 25.4], [0, 25.4]]}`
+  with_tool(() => {
+    expect run_command("- --tile 25.4x25.4 --grout 1.5875 --kerf 2", input: room).stdout
+      .contains("column 370, at (10000, 25.4) (9985.6, 25.4)")
+  })
+}
+
 // Writes a sample out as an installer would give it.
 fn room_file(sample: Sample) -> Text {
   rings = sample.job().rings
