@@ -6,6 +6,9 @@
 - **What about pieces too thin to cut?** Exact cover wins: they are planned like any other, and the installer can move the grid's starting point to be rid of them.
 - **How is a sharp hollow finished?** No blade can reach a corner that's sharper than a right angle without biting into the piece. The plan only says "Trim what's left to the mark", and leaves the tool to the installer.
 - **Are sizes to 0.001 mm fine enough?** Some fractions of an inch aren't, and are rounded, so the grid drifts by up to 0.001 mm a tile. The alternatives are to refuse them, or to work in finer units.
+- **May a plan with no kerf have notches?** README.md offers `--kerf 0` for a snap cutter, which can't stop a cut at a corner. Such a plan still takes notches out whole and reuses them, so the count may be short if they have to be nibbled out. The alternative is to treat them as waste.
+- **What about a hole or a slot that's narrower than the blade?** It's planned like any other, and the tool is left to the installer. The alternative is a warning.
+- **Should a job that's too large be refused?** Only the coordinates and the tile are limited. A plan needs about 1 KB of memory for each cut piece, and a drawing 360 bytes for each tile, so a floor of some kilometres can run out of memory in mosaic or as SVG.
 
 ## Rules that must always hold
 1. My pieces cover the floor exactly, apart from grout, even where a corner or a hole splits a tile into several.

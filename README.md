@@ -35,7 +35,7 @@ Then come the steps for each tile that's cut, such as these, and last the places
 | `--turns LIST` | How a piece may be turned between the saw and the floor, in degrees counterclockwise: `180` for a grain, `90,180,270` for plain tile. By default, no piece is turned. |
 | `--format` | `text`, which is the default, `json`, or `svg` for a drawing of the floor and the cut tiles. |
 
-The exit code is 1 for a bad room, 2 for a bad option or an unreadable file, and 3 if the plan couldn't be written.
+The exit code is 1 for a bad room, 2 for a bad option or an unreadable file, 3 if the plan couldn't be written, and 101 if the program caught a mistake of its own. A closed pipe ends it quietly, with 141.
 
 ### The room
 
@@ -78,8 +78,8 @@ The proofs are about the plan in whole micrometres, in runs that finish. Turning
 **Proved:**
 - The shape that's marked on a tile is the piece's own, holes and all, never flipped or stretched. Turning it by the plan's degrees lines it up with its cell.
 - When a place is found for a piece on an offcut, all of its corners are on that offcut, and its turn is one of those that the search was given.
-- No part of a piece's outline is on the waste side of any of its own cuts, and each cut's offcut is a full kerf from all that's on the piece's side. This is about a cut's exact line. The rounded ends that are printed, and the blade's width at a notch's corner, are only tested.
-- The offcuts from cutting out one piece all lie within the stock that it was cut from, and are at least a kerf apart from each other.
+- No part of a piece's outline is on the waste side of any of its own cuts, and each cut's offcut is a full kerf from all that's on the piece's side. This is about a cut's exact line. That the printed path follows that line, and in the same direction, is only tested, and so is the blade's width at a notch's corner.
+- The offcuts from cutting out one piece all lie within the stock that it was cut from, and are at least a kerf apart from each other. That each is used once, and that the plan names the right one for a piece, is only tested.
 - The whole tiles' numbers follow the cut tiles' without a gap or a repeat, and the last is the count.
 - A plan is only printed if it passed both checks below, for the room and the options that were read.
 
@@ -97,7 +97,7 @@ The layout is checked to cover the floor exactly, apart from grout, down to the 
 **Only tested,** on random rooms:
 - The JSON plan is judged by a separate model. Its pieces and whole tiles cover the room as it was given, to 0.01 mm, and its count, positions and turns are right.
 - A model saw follows that plan. The cuts can be made in the order given, they free each piece, and the blade runs through none. Trimming a hollow and cutting out a hole aren't modeled.
-- The text and the drawing are read back, and show the same plan as the JSON.
+- The text and the drawing are read back, and show the same plan as the JSON. Each cut in the text shows which way to saw.
 - The room and each option mean the same to the command as to those tests.
 
 That offcuts are reused where they can be, and that bad rooms and options are refused, is tested by examples.
