@@ -1,14 +1,8 @@
 # Notes
 
 ## Open questions
-- **Must an edge that meets a grout joint be a factory edge?** SPEC.md names only kerf, face and pattern as limits on reuse, so a sawn edge may end up at a joint.
-- **Is there a gap at the walls?** SPEC.md says that the floor is covered apart from grout, so pieces run right up to the outline. For an expansion gap, draw the outline that much smaller.
-- **What about pieces too thin to cut?** Exact cover wins: they are planned like any other, and the installer can move the grid's starting point to be rid of them.
 - **How is a sharp hollow finished?** No blade can reach a corner that's sharper than a right angle without biting into the piece. The plan only says "Trim what's left to the mark", and leaves the tool to the installer.
-- **Are sizes to 0.001 mm fine enough?** Some fractions of an inch aren't, and are rounded, so the grid drifts by up to 0.001 mm a tile. The alternatives are to refuse them, or to work in finer units.
 - **May a plan with no kerf have notches?** README.md offers `--kerf 0` for a snap cutter, which can't stop a cut at a corner. Such a plan still takes notches out whole and reuses them, so the count may be short if they have to be nibbled out. The alternative is to treat them as waste.
-- **What about a hole or a slot that's narrower than the blade?** It's planned like any other, and the tool is left to the installer. The alternative is a warning.
-- **Should a job that's too large be refused?** Only the coordinates and the tile are limited. A plan needs about 1 KB of memory for each cut piece, and a drawing 360 bytes for each tile, so a floor of some kilometres can run out of memory in mosaic or as SVG.
 
 ## Rules that must always hold
 1. My pieces cover the floor exactly, apart from grout, even where a corner or a hole splits a tile into several.
@@ -20,6 +14,9 @@
 7. The count is the number of tiles that the plan uses, so I don't run short.
 
 ## Other rules
+- A sawn edge may lie at a grout joint.
+- Pieces run right up to the outline. For an expansion gap, draw the outline that much smaller.
+- Very thin pieces, and holes or slots that are narrower than the blade, are planned like any other, with no warning.
 - Whole tiles are never turned, so laying a piece unturned is always allowed, whatever `--turns` lists.
 - Pieces are turned only by multiples of 90 degrees, even for plain tile.
 - The kerf comes out of the waste, never out of a piece, and none is needed along a tile's own edge.

@@ -35,7 +35,7 @@ Then come the steps for each tile that's cut, such as these, and last the places
 | `--turns LIST` | How a piece may be turned between the saw and the floor, in degrees counterclockwise: `180` for a grain, `90,180,270` for plain tile. By default, no piece is turned. |
 | `--format` | `text`, which is the default, `json`, or `svg` for a drawing of the floor and the cut tiles. |
 
-The exit code is 1 for a bad room, 2 for a bad option or an unreadable file, 3 if the plan couldn't be written, and 101 if the program caught a mistake of its own. A closed pipe ends it quietly, with 141.
+The exit code is 1 for a bad room, 2 for a bad option or an unreadable file, 3 if the plan couldn't be written, 101 if the program caught a mistake of its own, and 102 if it ran out of memory. A closed pipe ends it quietly, with 141.
 
 ### The room
 
@@ -70,6 +70,11 @@ With those lengths, a piece's edges are within 0.01 mm of their true places. JSO
 The packing is approximate, so a cleverer plan may save a few tiles. The largest pieces go first, each onto the smallest offcut that takes it. Offcuts come from straight cuts across the stock, and from at most one notch in each piece, if it's wide enough for the blade to reach its corner. What comes out of a hole or any other hollow is waste.
 
 A hall of 200 m by 200 m with 432 round columns, in 300 mm tile, takes about 0.2 seconds. Where unused offcuts pile up and no two are alike, the time grows with the square of the cut pieces: a wedge of 2 km with 11,500 of them takes 5 seconds. The SVG draws every tile, so for that hall it's over 50 MB.
+
+No job is refused for its size, so one that's large enough can run out of memory:
+- Text or JSON takes about 1 KB for each cut piece. That's under 20 MB for the hall, and 300 MB for the largest room, 20 km square, in 300 mm tile.
+- The SVG also takes about 400 bytes for every tile. That's 180 MB for the hall, and 630 MB for a floor that's 400 m square.
+- A piece with very many corners takes more: 30 MB for a round one with 1,000, and nearly 1 GB with 5,000.
 
 ## What's proved, checked and tested
 
