@@ -165,3 +165,79 @@ test "a reader that goes away ends the tool quietly" with scenarios {
     expect process.wait_for_exit(1m) == 141
   })
 }
+
+// Plans a room in 300 mm tile, with 3 mm of grout.
+fn plan_for(outline: Str, options: Str) -> Text {
+  room = "\{\"outline\": {outline}}"
+  ran = run_command("- --tile 300x300 --grout 3 {options}", input: room)
+  expect ran.exit_code == 0 and ran.stderr == ""
+  ran.stdout
+}
+
+// The text of a plan that has no whole tiles.
+fn plan_text(summary: Str, tiles: Str) -> Text {
+  """
+    {summary}
+
+    CUT TILES
+    Lengths are in mm. Hold each tile face up, with its pattern the way that a whole tile is laid, and
+    mark all of its pieces from its lower left corner before you cut. As you go from the start of a
+    line to its end, keep the blade on the right of it.
+
+    {tiles}
+
+    """
+}
+
+test "with a snap cutter, a notch is waste, so the next piece takes a new tile" with scenarios {
+  outline = "[[0,0], [453,0], [453,100], [100,100], [100,300], [0,300]]"
+  summary = """
+    Tiles needed: 2 (0 whole, 2 to cut)
+    Cut pieces: 2 (0 from offcuts)
+    Tile laid: 0.07 m² of 0.18 m² bought
+    """
+  tiles = """
+    Tile 1
+      Piece 1, 300 x 300, from the new tile
+        Mark (100, 100) (100, 300) (0, 300) (0, 0) (300, 0) (300, 100)
+        Saw (300, 100) to (100, 300)
+        Trim what's left to the mark
+        Lay in row 0, column 0, at (100, 100) (100, 300) (0, 300) (0, 0) (300, 0) (300, 100)
+
+    Tile 2
+      Piece 2, 150 x 100, from the new tile
+        Mark (150, 100) (0, 100) (0, 0) (150, 0)
+        Saw (300, 100) to (0, 100)
+        Saw (150, 0) to (150, 100)
+        Lay in row 0, column 1, at (453, 100) (303, 100) (303, 0) (453, 0)
+    """
+  with_tool(() => {
+    expect plan_for(outline, "--kerf 0") == plan_text(summary, tiles)
+  })
+}
+
+test "with a snap cutter, what falls away across a notch's mouth is reused" with scenarios {
+  outline = "[[0,0], [353,0], [353,100], [100,100], [100,300], [0,300]]"
+  summary = """
+    Tiles needed: 1 (0 whole, 1 to cut)
+    Cut pieces: 2 (1 from offcuts)
+    Tile laid: 0.06 m² of 0.09 m² bought
+    """
+  tiles = """
+    Tile 1
+      Piece 1, 300 x 300, from the new tile
+        Mark (100, 100) (100, 300) (0, 300) (0, 0) (300, 0) (300, 100)
+        Saw (300, 100) to (100, 300), and keep the offcut for piece 2
+        Trim what's left to the mark
+        Lay in row 0, column 0, at (100, 100) (100, 300) (0, 300) (0, 0) (300, 0) (300, 100)
+      Piece 2, 50 x 100, from the offcut kept for it from piece 1
+        Mark (300, 250) (250, 250) (250, 150) (300, 150)
+        Saw (250, 300) to (250, 150)
+        Saw (300, 250) to (250, 250)
+        Saw (250, 150) to (300, 150)
+        Lay in row 0, column 1, at (353, 100) (303, 100) (303, 0) (353, 0)
+    """
+  with_tool(() => {
+    expect plan_for(outline, "--kerf 0") == plan_text(summary, tiles)
+  })
+}
