@@ -110,6 +110,9 @@ fn expect_sawable(job: Job, tile: TileEntry, kerf: F64) {
       if cut.path.size == 2 {
         stock = model.left_part(stock, start, end, -last_digit)
       } else {
+        // A snap cutter breaks the stock from edge to edge, so only a saw can stop at a corner.
+        expect kerf > 0
+
         // A notch leaves stock that isn't convex, so it has to come last, and follow the outline.
         expect cut == piece.cuts[piece.cuts.size - 1]
         outline_sides = sides(piece.on_tile.outline)

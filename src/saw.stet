@@ -27,6 +27,10 @@ pub data Cut { path: List<Point>, course: ProofOnly<Course>, leftover: Offcut }
 // A cut takes off what's to the right of both of these lines. A straight cut's are the same.
 pub data Course { first: Segment, second: Segment }
 
+pub spec fn is_straight(cut: Cut) -> Bool {
+  cut.path.size == 2 and cut.course.first == cut.course.second
+}
+
 pub spec fn leftness(line: Segment, p: Point) -> Int { handedness(line.from, line.to, p) }
 
 pub spec fn spares_point(course: Course, p: Point) -> Bool {
@@ -90,6 +94,9 @@ pub fn cut_out(stock: Offcut, outline: [Point], kerf: Gap) -> List<Cut> {
       }
     }
   }
+
+  // A snap cutter can only break the stock along one straight line.
+  claim every cut in result { kerf > 0 or is_straight(cut) }
 
   hull = convex_hull(outline)
   notch = best_notch(stock, outline, hull, kerf)
