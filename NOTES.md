@@ -2,7 +2,6 @@
 
 ## Open questions
 - **How is a sharp hollow finished?** No blade can reach a corner that's sharper than a right angle without biting into the piece. The plan only says "Trim what's left to the mark", and leaves the tool to the installer.
-- **May a plan with no kerf have notches?** README.md offers `--kerf 0` for a snap cutter, which can't stop a cut at a corner. Such a plan still takes notches out whole and reuses them, so the count may be short if they have to be nibbled out. The alternative is to treat them as waste.
 
 ## Rules that must always hold
 1. My pieces cover the floor exactly, apart from grout, even where a corner or a hole splits a tile into several.
@@ -12,6 +11,7 @@
 5. A piece is turned only in a way that I allowed.
 6. If I make the cuts in the order given, no cut runs through a piece.
 7. The count is the number of tiles that the plan uses, so I don't run short.
+8. An offcut is kept for a piece only if my cutter can free it whole.
 
 ## Other rules
 - A sawn edge may lie at a grout joint.
@@ -21,7 +21,7 @@
 - Pieces are turned only by multiples of 90 degrees, even for plain tile.
 - The kerf comes out of the waste, never out of a piece, and none is needed along a tile's own edge.
 - A cut that's stopped at a notch's corner is taken to end there. A round blade's overcut on the underside isn't allowed for.
-- A notch that's sharper than a right angle isn't sawn out whole, since the blade would bite into the piece at its corner. It's trimmed like any other hollow, and isn't reused. With no kerf, no notch is too sharp.
+- A notch that's sharper than a right angle isn't sawn out whole, since the blade would bite into the piece at its corner. It's trimmed like any other hollow, and isn't reused.
 - A notch with a side under 0.2 mm is too small to mark, so it's trimmed too.
 - Parts of a tile that meet at only a point are separate pieces.
 - Rows and columns form a straight grid, with no offset between rows.

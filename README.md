@@ -67,7 +67,7 @@ Every length that you give is first rounded to 0.001 mm. For the tile and the gr
 
 With those lengths, a piece's edges are within 0.01 mm of their true places. JSON gives lengths to 0.001 mm, and the text to 0.1 mm. Even so, a straight cut in the text points within 2° of its true direction.
 
-The packing is approximate, so a cleverer plan may save a few tiles. The largest pieces go first, each onto the smallest offcut that takes it. Offcuts come from straight cuts across the stock, and from at most one notch in each piece, if it's wide enough for the blade to reach its corner. What comes out of a hole or any other hollow is waste.
+The packing is approximate, so a cleverer plan may save a few tiles. The largest pieces go first, each onto the smallest offcut that takes it. Offcuts come from straight cuts across the stock, and from at most one notch in each piece, if it's wide enough for the blade to reach its corner. Any other hollow gets a straight cut across its mouth, and is then trimmed. What's trimmed, or comes out of a hole, is waste. A snap cutter can't stop at a corner, so with `--kerf 0` every hollow is done that way.
 
 A hall of 200 m by 200 m with 432 round columns, in 300 mm tile, takes about 0.2 seconds. Where unused offcuts pile up and no two are alike, the time grows with the square of the cut pieces: a wedge of 2 km with 11,500 of them takes 5 seconds. The SVG draws every tile, so for that hall it's over 50 MB.
 
@@ -84,6 +84,7 @@ The proofs are about the plan in whole micrometres, in runs that finish. Turning
 - The shape that's marked on a tile is the piece's own, holes and all, never flipped or stretched. Turning it by the plan's degrees lines it up with its cell.
 - When a place is found for a piece on an offcut, all of its corners are on that offcut, and its turn is one of those that the search was given.
 - No part of a piece's outline is on the waste side of any of its own cuts, and each cut's offcut is a full kerf from all that's on the piece's side. This is about a cut's exact line. That the printed path follows that line, and in the same direction, is only tested, and so is the blade's width at a notch's corner.
+- With no kerf, each of the cuts that are worked out for a piece is one straight line, and never a notch.
 - The offcuts from cutting out one piece all lie within the stock that it was cut from, and are at least a kerf apart from each other. That each is used once, and that the plan names the right one for a piece, is only tested.
 - The whole tiles' numbers follow the cut tiles' without a gap or a repeat, and the last is the count.
 - A plan is only printed if it passed both checks below, for the room and the options that were read.

@@ -3,7 +3,7 @@
 // A tile saw cuts in straight lines. So each cut follows an edge of the piece's convex hull right
 // across what remains of the stock, and what falls away is convex again. One notch may then be
 // taken out whole, by two cuts that stop at its corner. Other hollows and holes are shaped last,
-// when the blade can't reach anything that will be used.
+// when the blade can't reach anything that will be used. A snap cutter takes out no notch.
 import ./convex { Side, Sketch, Spot, is_behind, left_of, nearest_point, spot }
 import ./geometry {
   Point, Segment, Share, bend, convex_hull, edge, edges, handedness, keeps_on_left,
@@ -244,7 +244,10 @@ proof fn handover(a: Int, b: Int, c: Int, d: Int, u: Int, v: Int) {
 
 // Returns the notch that frees the most, of those that beat a straight cut across their mouths.
 fn best_notch(stock: Offcut, outline: [Point], hull: [Point], kerf: Gap) -> Notch? {
-  claim if result is some(notch) { spares_outline(notch.course(), outline) }
+  claim if result is some(notch) { kerf > 0 and spares_outline(notch.course(), outline) }
+
+  // No kerf means a snap cutter, which can't stop at a corner.
+  if kerf == 0 { return none }
 
   var notches = List<Notch>()
   for index, from in outline {

@@ -49,9 +49,13 @@ test "a notch is passed over if it's too sharp for the blade to reach its corner
   )
   expect cuts_for(sharp).is_empty()
   expect cuts_for(square).map(cut => cut.path.size) == [3]
+}
 
-  // A snap cutter's line has no width.
-  expect cut_out(new_tile(point(300_000, 300_000)), sharp, 0).map(cut => cut.path.size) == [3]
+test "a snap cutter goes straight across a notch's mouth, whatever its angle" {
+  corner = each(40, 50, 60)
+  outline = ring_mm([(0, 0), (300, 0), (300, 50), (corner, corner), (50, 300), (0, 300)])
+  expect cut_out(new_tile(point(300_000, 300_000)), outline, 0).map(cut => cut.path)
+    == [ring_mm([(300, 50), (50, 300)])]
 }
 
 test "a notch is taken if an edge passes behind its corner, but not if one passes in front" {
@@ -82,6 +86,6 @@ test "a notch is passed over if one of its sides is too short to mark" {
   depth = each(199, 200)
   notch: List<Point> = [point(300_000, 300_000 - depth), point(9000, 300_000 - depth)]
   outline = ring_mm([(9, 300), (0, 300), (0, 0), (300, 0)]) + notch
-  cuts = cut_out(new_tile(point(300_000, 300_000)), outline, 0)
+  cuts = cut_out(new_tile(point(300_000, 300_000)), outline, 1)
   expect cuts.any(cut => cut.path.size == 3) == (depth == 200)
 }
