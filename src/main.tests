@@ -241,3 +241,126 @@ test "with a snap cutter, what falls away across a notch's mouth is reused" with
     expect plan_for(outline, "--kerf 0") == plan_text(summary, tiles)
   })
 }
+
+test "a notch that's barely out of square is sawn short of its corner, and reused" with scenarios {
+  outline = "[[0,0], [453,0], [453,102], [300,102], [100,100], [100,300], [0,300]]"
+  summary = """
+    Tiles needed: 1 (0 whole, 1 to cut)
+    Cut pieces: 2 (1 from offcuts)
+    Tile laid: 0.07 m² of 0.09 m² bought
+    """
+  tiles = """
+    Tile 1
+      Piece 1, 300 x 300, from the new tile
+        Mark (100, 100) (100, 300) (0, 300) (0, 0) (300, 0) (300, 102)
+        Notch (300, 102) to (100, 100) to (100, 300), stopping 0.1 short of the corner, and keep the offcut for piece 2
+        Lay in row 0, column 0, at (100, 100) (100, 300) (0, 300) (0, 0) (300, 0) (300, 102)
+      Piece 2, 150 x 102, from the offcut kept for it from piece 1
+        Mark (300, 300) (150, 300) (150, 198) (300, 198)
+        Saw (102, 198) to (300, 198)
+        Saw (150, 300) to (150, 198)
+        Lay in row 0, column 1, at (453, 102) (303, 102) (303, 0) (453, 0)
+    """
+  with_tool(() => {
+    expect plan_for(outline, "--kerf 2") == plan_text(summary, tiles)
+  })
+}
+
+test "the JSON gives the stop straight after the path" with scenarios {
+  outline = "[[0,0], [453,0], [453,102], [300,102], [100,100], [100,300], [0,300]]"
+  lines = [
+    `{"tile_count":1,"cut_tiles":[{"tile":1,"pieces":[{"piece":1,`,
+    `"cuts":[{"path":[[300,102],[100,100],[100,300]],"stop_short":0.1,"offcut_for":2}],`,
+    `"on_tile":{"outline":[[100,100],[100,300],[0,300],[0,0],[300,0],[300,102]],"holes":[]},`,
+    `"turn":0,"column":0,"row":0,`,
+    `"on_floor":{"outline":[[100,100],[100,300],[0,300],[0,0],[300,0],[300,102]],"holes":[]}},`,
+    `{"piece":2,"from_offcut_of":1,`,
+    `"cuts":[{"path":[[102,198],[300,198]]},{"path":[[150,300],[150,198]]}],`,
+    `"on_tile":{"outline":[[300,300],[150,300],[150,198],[300,198]],"holes":[]},`,
+    `"turn":0,"column":1,"row":0,`,
+    `"on_floor":{"outline":[[453,102],[303,102],[303,0],[453,0]],"holes":[]}}]}],`,
+    `"whole_tiles":[]}`,
+  ]
+  with_tool(() => {
+    expect plan_for(outline, "--kerf 2 --format json") == lines.join("") + "\n"
+  })
+}
+
+test "a square notch has no stop" with scenarios {
+  outline = "[[0,0], [453,0], [453,100], [100,100], [100,300], [0,300]]"
+  lines = [
+    `{"tile_count":1,"cut_tiles":[{"tile":1,"pieces":[{"piece":1,`,
+    `"cuts":[{"path":[[300,100],[100,100],[100,300]],"offcut_for":2}],`,
+    `"on_tile":{"outline":[[100,100],[100,300],[0,300],[0,0],[300,0],[300,100]],"holes":[]},`,
+    `"turn":0,"column":0,"row":0,`,
+    `"on_floor":{"outline":[[100,100],[100,300],[0,300],[0,0],[300,0],[300,100]],"holes":[]}},`,
+    `{"piece":2,"from_offcut_of":1,`,
+    `"cuts":[{"path":[[300,202],[102,202]]},{"path":[[252,102],[252,202]]}],`,
+    `"on_tile":{"outline":[[252,202],[102,202],[102,102],[252,102]],"holes":[]},`,
+    `"turn":0,"column":1,"row":0,`,
+    `"on_floor":{"outline":[[453,100],[303,100],[303,0],[453,0]],"holes":[]}}]}],`,
+    `"whole_tiles":[]}`,
+  ]
+  with_tool(() => {
+    expect plan_for(outline, "--kerf 2 --format json") == lines.join("") + "\n"
+  })
+}
+
+test "a stop of over 1 mm is followed by a trim" with scenarios {
+  outline = "[[0,0], [300,0], [300,250], [100,100], [250,300], [0,300]]"
+  summary = """
+    Tiles needed: 1 (0 whole, 1 to cut)
+    Cut pieces: 1 (0 from offcuts)
+    Tile laid: 0.08 m² of 0.09 m² bought
+    """
+  tiles = """
+    Tile 1
+      Piece 1, 300 x 300, from the new tile
+        Mark (100, 100) (250, 300) (0, 300) (0, 0) (300, 0) (300, 250)
+        Notch (300, 250) to (100, 100) to (250, 300), stopping 6.9 short of the corner
+        Trim what's left to the mark
+        Lay in row 0, column 0, at (100, 100) (250, 300) (0, 300) (0, 0) (300, 0) (300, 250)
+    """
+  with_tool(() => {
+    expect plan_for(outline, "--kerf 2") == plan_text(summary, tiles)
+  })
+}
+
+test "a stop of under 1 mm needs no trim" with scenarios {
+  outline = "[[0,0], [300,0], [300,150], [100,100], [100,300], [0,300]]"
+  summary = """
+    Tiles needed: 1 (0 whole, 1 to cut)
+    Cut pieces: 1 (0 from offcuts)
+    Tile laid: 0.06 m² of 0.09 m² bought
+    """
+  tiles = """
+    Tile 1
+      Piece 1, 300 x 300, from the new tile
+        Mark (100, 100) (100, 300) (0, 300) (0, 0) (300, 0) (300, 150)
+        Notch (300, 150) to (100, 100) to (100, 300), stopping 0.8 short of the corner
+        Lay in row 0, column 0, at (100, 100) (100, 300) (0, 300) (0, 0) (300, 0) (300, 150)
+    """
+  with_tool(() => {
+    expect plan_for(outline, "--kerf 3") == plan_text(summary, tiles)
+  })
+}
+
+test "a notch is passed over if the stop leaves nothing to saw" with scenarios {
+  outline = "[[0,0], [300,0], [300,299], [100,100], [299,300], [0,300]]"
+  summary = """
+    Tiles needed: 1 (0 whole, 1 to cut)
+    Cut pieces: 1 (0 from offcuts)
+    Tile laid: 0.09 m² of 0.09 m² bought
+    """
+  tiles = """
+    Tile 1
+      Piece 1, 300 x 300, from the new tile
+        Mark (100, 100) (299, 300) (0, 300) (0, 0) (300, 0) (300, 299)
+        Saw (301.3, 297.7) to (297.7, 301.3)
+        Trim what's left to the mark
+        Lay in row 0, column 0, at (100, 100) (299, 300) (0, 300) (0, 0) (300, 0) (300, 299)
+    """
+  with_tool(() => {
+    expect plan_for(outline, "--kerf 2") == plan_text(summary, tiles)
+  })
+}
