@@ -1,4 +1,4 @@
-import ./geometry { Ring, Shape }
+import ./geometry { Ring, Shape, point }
 import ./grid { Cell }
 import ./layout { Piece }
 import ./samples { box_mm, ring_mm }
@@ -81,4 +81,23 @@ test "a piece is cut from an L's notch if the kerf fits on both sides" {
   expect plan_for([l_shape, box_mm(0, 0, 247, 247)], kerf: 3000).tile_count() == 1
   too_large = each(box_mm(0, 0, 248, 200), box_mm(0, 0, 200, 248))
   expect plan_for([l_shape, too_large], kerf: 3000).tile_count() == 2
+}
+
+type OutOfSquare = Int where -10_000 <= it <= 10_000
+type SawKerf = Int where 100 <= it <= 5000
+
+test "an L's notch is reused although its walls are out of square" (
+  right: OutOfSquare,
+  corner_x: OutOfSquare,
+  corner_y: OutOfSquare,
+  top: OutOfSquare,
+  kerf: SawKerf,
+) {
+  notch: Ring = [
+    point(300_000, 50_000 + right),
+    point(50_000 + corner_x, 50_000 + corner_y),
+    point(50_000 + top, 300_000),
+  ]
+  l_shape = ring_mm([(0, 300), (0, 0), (300, 0)]) + notch
+  expect plan_for([l_shape, box_mm(0, 0, 230, 230)], kerf).tile_count() == 1
 }
