@@ -37,6 +37,14 @@ Then come the steps for each tile that's cut, such as these, and last the places
 
 The exit code is 1 for a bad room, 2 for a bad option or an unreadable file, 3 if the plan couldn't be written, 101 if the program caught a mistake of its own, and 102 if it ran out of memory. A closed pipe ends it quietly, with 141.
 
+### Notches
+
+A saw takes out an inside corner as a notch, by two cuts. If the corner is sharper than a right angle, the blade would bite into the piece there, so both cuts stop short:
+
+    Notch (300, 102) to (100, 100) to (100, 300), stopping 0.1 short of the corner, and keep the offcut for piece 2
+
+The stop is measured from the corner along each side. It's the kerf divided by the tangent of the notch's angle, rounded up to 0.1 mm. If it's over 1 mm, "Trim what's left to the mark" follows.
+
 ### The room
 
 A room is a JSON file, or `-` for standard input. All lengths are in millimetres. Seen from above, x runs right and y runs up.
@@ -56,7 +64,7 @@ It has `tile_count`, `cut_tiles` and `whole_tiles`. Each of the `whole_tiles` is
 |-|-|
 | `piece` | Its number. |
 | `from_offcut_of` | The piece whose offcut it uses. It's left out for a new tile. |
-| `cuts` | Each has a `path`, with the blade on its right, and `offcut_for` if a later piece needs what falls away. A path with three points is a notch. |
+| `cuts` | Each has a `path`, with the blade on its right, and `offcut_for` if a later piece needs what falls away. A path with three points is a notch, with its true corner in the middle. A sharp one has `stop_short`, which is how far before the corner both of its cuts end. |
 | `on_tile` | Its `outline` and `holes`, from the tile's lower left corner. |
 | `turn` | The degrees to turn it counterclockwise, besides the grid's angle. |
 | `row`, `column`, `on_floor` | Where it goes: its cell, and the same corners in the room's coordinates. |
@@ -67,7 +75,7 @@ Every length that you give is first rounded to 0.001 mm. For the tile and the gr
 
 With those lengths, a piece's edges are within 0.01 mm of their true places. JSON gives lengths to 0.001 mm, and the text to 0.1 mm. Even so, a straight cut in the text points within 2° of its true direction.
 
-The packing is approximate, so a cleverer plan may save a few tiles. The largest pieces go first, each onto the smallest offcut that takes it. Offcuts come from straight cuts across the stock, and from at most one notch in each piece, if it's wide enough for the blade to reach its corner. Any other hollow gets a straight cut across its mouth, and is then trimmed. What's trimmed, or comes out of a hole, is waste. A snap cutter can't stop at a corner, so with `--kerf 0` every hollow is done that way.
+The packing is approximate, so a cleverer plan may save a few tiles. The largest pieces go first, each onto the smallest offcut that takes it. Offcuts come from straight cuts across the stock, and from at most one notch in each piece. Any other hollow gets a straight cut across its mouth, and is then trimmed. What's trimmed, or comes out of a hole, is waste. A snap cutter can't stop at a corner, so with `--kerf 0` every hollow is done that way.
 
 A hall of 200 m by 200 m with 432 round columns, in 300 mm tile, takes about 0.2 seconds. Where unused offcuts pile up and no two are alike, the time grows with the square of the cut pieces: a wedge of 2 km with 11,500 of them takes 5 seconds. The SVG draws every tile, so for that hall it's over 50 MB.
 

@@ -19,7 +19,7 @@ pub data PieceEntry {
   on_floor: ShapeEntry,
 }
 
-pub data CutEntry { path: List<(F64, F64)>, offcut_for: Int? }
+pub data CutEntry { path: List<(F64, F64)>, stop_short: F64?, offcut_for: Int? }
 
 pub data ShapeEntry { outline: List<(F64, F64)>, holes: List<List<(F64, F64)>> }
 
@@ -51,6 +51,7 @@ fn piece_entry(plan: Plan, step: Step) -> PieceEntry {
     from_offcut_of: step.source.map(piece => piece_number(piece)),
     cuts: step.cuts.map(cut => CutEntry {
       path: pairs(cut.path),
+      stop_short: if cut.stop_short > 0 { millimetres(cut.stop_short) } else { none },
       offcut_for: cut.kept_for.map(piece => piece_number(piece)),
     }),
     on_tile: shape_entry(plan.shape_on_tile(step)),

@@ -63,6 +63,27 @@ fn expect_blade_misses(outline: Polygon, start: Spot, end: Spot, kerf: F64) {
   expect model.signed_area(lost) <= float_error
 }
 
+// Returns the stretches of its path that the blade runs along.
+fn sawn_stretches(cut: CutEntry) -> List<(Spot, Spot)> {
+  [start, corner, end] = cut.path else return [(cut.path[0], cut.path[1])]
+  stops = [start, end].map(p => {
+    model.between(corner, p, (cut.stop_short else 0) / model.distance(corner, p))
+  })
+
+  [(start, stops[0]), (stops[1], end)]
+}
+
+// A notch only comes out if its two slots run into each other. They mirror each other, so each
+// one's end has to reach across the notch's middle.
+fn expect_cuts_meet(cut: CutEntry, kerf: F64) {
+  [(start, stop), (other_stop, _)] = sawn_stretches(cut) else panic("a notch has two cuts")
+  if cut.stop_short is none { return }
+
+  (dx, dy) = model.turned((stop.0 - start.0, stop.1 - start.1), -90)
+  far = model.between(stop, (stop.0 + dx, stop.1 + dy), kerf / model.distance(start, stop))
+  expect model.distance(far, other_stop) <= model.distance(far, stop) + float_error
+}
+
 // After the cuts, no stock is left beyond any line that touches two of the piece's corners and has
 // the rest on its left, unless that's the mouth of a notch.
 fn expect_freed(piece: PieceEntry, stock: Polygon) {
@@ -100,18 +121,23 @@ fn expect_sawable(job: Job, tile: TileEntry, kerf: F64) {
       expect [start, end].all(
         p => not contains([stock], p) or is_near_border([stock], p, tolerance)
       )
+      for (from, to) in sawn_stretches(cut) {
+        expect_blade_misses(piece.on_tile.outline, from, to, kerf)
+      }
+
       var offcut = copy stock
       for index in 1..cut.path.size {
-        expect_blade_misses(piece.on_tile.outline, cut.path[index - 1], cut.path[index], kerf)
         offcut = model.left_part(offcut, cut.path[index], cut.path[index - 1], kerf - last_digit)
       }
 
       if cut.offcut_for is some(next) { shelf[(piece.piece, next)] = offcut }
       if cut.path.size == 2 {
+        expect cut.stop_short is none
         stock = model.left_part(stock, start, end, -last_digit)
       } else {
         // A snap cutter breaks the stock from edge to edge, so only a saw can stop at a corner.
         expect kerf > 0
+        expect_cuts_meet(cut, kerf)
 
         // A notch leaves stock that isn't convex, so it has to come last, and follow the outline.
         expect cut == piece.cuts[piece.cuts.size - 1]

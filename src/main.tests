@@ -364,3 +364,20 @@ test "a notch is passed over if the stop leaves nothing to saw" with scenarios {
     expect plan_for(outline, "--kerf 2") == plan_text(summary, tiles)
   })
 }
+
+test "a trim is called for once, by a stop of over 1 mm or by another hollow" with scenarios {
+  // The notch's tangent is 2, and the other hollow is a slot in the left side.
+  notch = "[0,0], [300,0], [300,200], [100,100], [100,300], [0,300]"
+  slot = ", [0,60], [20,60], [20,40], [0,40]"
+  (outline, kerf, stop, trims) = each(
+    ("[{notch}]", "2", "1", 0),
+    ("[{notch}]", "2.001", "1.1", 1),
+    ("[{notch}{slot}]", "2", "1", 1),
+    ("[{notch}{slot}]", "2.001", "1.1", 1),
+  )
+  with_tool(() => {
+    printed = plan_for(outline, "--kerf {kerf}")
+    expect printed.contains("to (100, 300), stopping {stop} short of the corner\n")
+    expect printed.count("Trim what's left to the mark") == trims
+  })
+}

@@ -87,7 +87,7 @@ fn Bench.best_placement(self, stock: Offcut, outline: [Point]) -> Placement? {
 // Fills in the step's cuts, and keeps their leftovers.
 fn Bench.add_step(edit self, tile: Int, take step: Step, stock: Offcut, outline: [Point]) {
   for index, cut in saw.cut_out(stock, outline.map(p => step.placement.on_tile(p)), @rules.kerf) {
-    step.cuts.push(SawCut { path: cut.path })
+    step.cuts.push(SawCut { path: cut.path, stop_short: cut.stop_short })
     @keep(cut.leftover, Spare { tile, step: @tiles[tile].steps.size, cut: index })
   }
 

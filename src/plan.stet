@@ -10,7 +10,8 @@ pub data Rules { kerf: Gap, turns: List<Turn> = [] }
 pub fn Rules.allows(self, turn: Turn) -> Bool { turn is :straight or @turns.has(turn) }
 
 // The blade runs along the right of the path. `kept_for` is the piece that's cut from the leftover.
-pub data SawCut { path: List<Point>, kept_for: Int? = none }
+// Both of a notch's cuts end `stop_short` before its corner, which is 0 unless it's a sharp one.
+pub data SawCut { path: List<Point>, stop_short: Int = 0, kept_for: Int? = none }
 
 // Cuts one piece. `source` is the earlier piece whose offcut it uses, or none for a new tile.
 pub data Step { piece: Int, source: Int?, placement: Placement, cuts: List<SawCut> }

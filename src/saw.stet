@@ -2,8 +2,9 @@
 //
 // A tile saw cuts in straight lines. So each cut follows an edge of the piece's convex hull right
 // across what remains of the stock, and what falls away is convex again. One notch may then be
-// taken out whole, by two cuts that stop at its corner. Other hollows and holes are shaped last,
-// when the blade can't reach anything that will be used. A snap cutter takes out no notch.
+// taken out whole, by two cuts that stop at its corner, or just short of a sharp one. Other hollows
+// and holes are shaped last, when the blade can't reach anything that will be used. A snap cutter
+// takes out no notch.
 import ./convex { Side, Sketch, Spot, is_behind, left_of, nearest_point, spot }
 import ./geometry {
   Point, Segment, Share, bend, convex_hull, edge, edges, handedness, keeps_on_left,
@@ -13,16 +14,20 @@ import ./grid { Gap }
 import ./offcut { Offcut, is_on }
 
 // A cut that would take off fewer micrometres than this is within the tolerance, and isn't made.
-const least_trim: F64 = 4
+const least_trim = 4
 
 // A tile is marked to 0.1 mm. At these lengths, in micrometres, that still gives a straight cut's
 // direction to 2 degrees, and keeps a notch's three points apart.
 const least_path: F64 = 5000
-const least_notch_side: F64 = 200
+const least_notch_side = 200
+
+// A stop is rounded up to this many micrometres, so that the text can give it exactly.
+const stop_step = 100
 
 // The blade runs along the right of the path, and the piece is on its left. A notch's path has
 // three points, and any other has two. The path is rounded, and `course` is the same in exact form.
-pub data Cut { path: List<Point>, course: ProofOnly<Course>, leftover: Offcut }
+// Both of a notch's cuts end `stop_short` before its corner, measured along their sides.
+pub data Cut { path: List<Point>, stop_short: Int = 0, course: ProofOnly<Course>, leftover: Offcut }
 
 // A cut takes off what's to the right of both of these lines. A straight cut's are the same.
 pub data Course { first: Segment, second: Segment }
@@ -121,7 +126,7 @@ pub fn cut_out(stock: Offcut, outline: [Point], kerf: Gap) -> List<Cut> {
     }
 
     side = left_of(line)
-    if rest.sketch.corners.all(corner => side.overshoot(corner) < least_trim) { continue }
+    if rest.sketch.corners.all(corner => side.overshoot(corner) < F64(least_trim)) { continue }
     (kept, leftover) = split(rest, side, kerf)
     spec course = Course { first: line, second: line }
     proof straight_cut_spares(line, outline)
@@ -139,7 +144,12 @@ pub fn cut_out(stock: Offcut, outline: [Point], kerf: Gap) -> List<Cut> {
     (first, second) = found.far_sides(kerf)
     leftover = rest.behind(first).behind(second)
     prove leaves_kerf(found.course(), leftover, kerf)
-    cuts.push(Cut { path, course: proof_only(found.course()), leftover })
+    cuts.push(Cut {
+      path,
+      stop_short: found.stop_short,
+      course: proof_only(found.course()),
+      leftover,
+    })
   }
 
   cuts
@@ -174,7 +184,7 @@ pub fn largest_leftover(stock: Offcut, outline: [Point], kerf: Gap) -> F64 {
 
 // A hollow with one corner, as in an L. Its mouth is an edge of the hull, and `area` is about what
 // it would free.
-data Notch { mouth: Segment, corner: Point, area: F64 = 0 }
+data Notch { mouth: Segment, corner: Point, stop_short: Int = 0, area: F64 = 0 }
 
 fn Notch.course(self) -> Course {
   Course {
@@ -187,17 +197,43 @@ fn Notch.far_sides(self, kerf: Gap) -> (Side, Side) {
   (left_of(@course().first).across_kerf(kerf), left_of(@course().second).across_kerf(kerf))
 }
 
-// If the corner is sharper than a right angle, a blade that runs up to it along one side bites into
-// the piece on the other.
-fn Notch.is_too_sharp(self, kerf: Gap) -> Bool {
-  bite = -F64(kerf) * heading(@course().first).dot(heading(@course().second))
-  bite >= least_trim
+// Returns how far short of the corner both cuts have to stop, or none if they can't take the notch
+// out. The sides `a` and `b` point away from the corner, and the waste is counterclockwise from
+// `a`.
+fn stop_for(a: Point, b: Point, kerf: Gap) -> Int? {
+  require a.cross(b) > 0
+
+  stop = if would_bite(a, b, kerf) { clear_stop(a, b, kerf) } else { 0 }
+  shorter_side = Int(min(a.dot(a), b.dot(b))).isqrt()
+  if shorter_side - stop < least_notch_side { return none }
+  if stop > 0 and not cuts_meet(a, b, kerf, Int(stop)) { return none }
+  Int(stop)
 }
 
-fn Notch.is_too_small(self) -> Bool {
-  [@course().first, @course().second].any(
-    side => spot(side.direction()).length() < least_notch_side
-  )
+// If the corner is sharper than a right angle, a blade that runs up to it along one side bites into
+// the piece on the other, by the kerf times the angle's cosine. The tolerance allows a tiny bite.
+fn would_bite(a: Point, b: Point, kerf: Gap) -> Bool {
+  bite = kerf * a.dot(b)
+  if bite <= 0 { return false }
+
+  // A square that's too large for an i128 is more than any i128 that it's compared with.
+  square = bite.checked_mul(bite) else return true
+  square >= least_trim * least_trim * a.dot(a) * b.dot(b)
+}
+
+// The blade fits between the sides from the kerf divided by the angle's tangent. This rounds that
+// up.
+fn clear_stop(a: Point, b: Point, kerf: Gap) -> i128 {
+  steps = -(-kerf * a.dot(b)).floor_div(a.cross(b) * stop_step)
+  steps * stop_step
+}
+
+// The offcut's tip is the kerf divided by the tangent of half the angle from the corner, along each
+// side. A blade that's thinner than `stop_step` may stop before that, and leave the offcut
+// attached.
+fn cuts_meet(a: Point, b: Point, kerf: Gap, stop: Int) -> Bool {
+  angle = F64(a.cross(b)).atan2(F64(a.dot(b)))
+  F64(stop) * (angle / 2).tan() < F64(kerf)
 }
 
 // No edge can reach into a notch unless the outline crosses itself, but this doesn't rely on that.
@@ -256,8 +292,9 @@ fn best_notch(stock: Offcut, outline: [Point], hull: [Point], kerf: Gap) -> Notc
     (corner, to) = (outline[(index + 1) % outline.size], outline[(index + 2) % outline.size])
     if bend(from, corner, to) >= 0 { continue }
     at = hull.find(from) else continue
-    notch = Notch { mouth: edge(hull, at), corner }
-    if notch.mouth.to != to or notch.is_too_sharp(kerf) or notch.is_too_small() { continue }
+    if edge(hull, at).to != to { continue }
+    stop_short = stop_for(from.minus(corner), to.minus(corner), kerf) else continue
+    notch = Notch { mouth: Segment { from, to }, corner, stop_short }
 
     // The cuts on either side of the mouth will have been made first.
     (before, after) =

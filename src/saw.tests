@@ -1,6 +1,6 @@
 import ./geometry { bounds_of, point }
 import ./offcut { new_tile }
-import ./samples { box_mm, ring_mm }
+import ./samples { box_mm, ring, ring_mm }
 
 fn cuts_for(outline: [Point]) -> List<Cut> {
   cut_out(new_tile(point(300_000, 300_000)), outline, 3000)
@@ -42,13 +42,52 @@ test "a small notch is passed over if a straight cut frees more" {
   expect cuts.all(cut => cut.path.size == 2)
 }
 
-test "a notch is passed over if it's too sharp for the blade to reach its corner" {
+// Returns the stop of a notch with this path, in a piece that fills the rest of a tile's corner, or
+// none if the notch is passed over.
+fn stop_of(path: [(Int, Int)], kerf: Gap) -> Int? {
+  outline = ring_mm([(0, 300), (0, 0), (300, 0)]) + ring(path)
+  cuts = cut_out(new_tile(point(300_000, 300_000)), outline, kerf)
+  cuts.first_where(cut => cut.path.size == 3)?.stop_short
+}
+
+test "the cuts stop short of a corner that's sharper than a right angle" {
   (sharp, square) = (
     ring_mm([(0, 0), (300, 0), (300, 300), (150, 149), (0, 300)]),
     ring_mm([(0, 0), (300, 0), (300, 300), (150, 150), (0, 300)]),
   )
-  expect cuts_for(sharp).is_empty()
-  expect cuts_for(square).map(cut => cut.path.size) == [3]
+  expect cuts_for(sharp).map(cut => (cut.path.size, cut.stop_short)) == [(3, 100)]
+  expect cuts_for(square).map(cut => (cut.path.size, cut.stop_short)) == [(3, 0)]
+}
+
+test "the stop is rounded up, unless it's a whole number of tenths" {
+  // The tangent is 2.
+  path = [(300_000, 200_000), (100_000, 100_000), (100_000, 300_000)]
+  expect stop_of(path, kerf: 2000) == 1000
+  expect stop_of(path, kerf: 2001) == 1100
+}
+
+test "a corner that the blade would bite by under 0.004 mm has no stop" {
+  expect stop_of([(300_000, 100_400), (100_000, 100_000), (100_000, 300_000)], kerf: 2000) == 0
+  expect stop_of([(300_000, 100_401), (100_000, 100_000), (100_000, 300_000)], kerf: 2000) == 100
+}
+
+test "a sharp notch is passed over if its stop leaves under 0.2 mm of either side" {
+  // The tangent is 2, so the stop is 1 mm.
+  (length, stop) = each((1199, none), (1200, 1000))
+  expect stop_for(point(length, 0), point(100_000, 200_000), 2000) == stop
+  expect stop_for(point(200_000, 100_000), point(0, length), 2000) == stop
+}
+
+test "a sharp notch is passed over if the blade is so thin that its cuts wouldn't meet" {
+  // At 0.1 mm from this corner, it's 0.0618 mm from either side to the middle.
+  path = [(300_000, 200_000), (100_000, 100_000), (100_000, 300_000)]
+  expect stop_of(path, kerf: 61) is none
+  expect stop_of(path, kerf: 62) == 100
+}
+
+test "a hairline slit is passed over, even with the largest tile and kerf" {
+  expect stop_for(point(99_999_999, 99_999_998), point(100_000_000, 99_999_999), 100_000_000)
+    is none
 }
 
 test "a snap cutter goes straight across a notch's mouth, whatever its angle" {

@@ -9,6 +9,9 @@ const how_to_read = """
   line to its end, keep the blade on the right of it.
   """
 
+// What a stop of up to 1 mm leaves in a notch's corner is too little to call for a trim.
+const longest_untrimmed_stop = 1000
+
 pub fn render(plan: Plan) -> Text {
   var lines = summary(plan)
   if not plan.cut_tiles.is_empty() { lines.append(["", "CUT TILES", how_to_read]) }
@@ -74,17 +77,23 @@ fn step_lines(plan: Plan, step: Step) -> List<Text> {
 fn cut_text(cut: SawCut) -> Text {
   path = cut.path.map(p => point_text(p)).join(" to ")
   verb = if cut.path.size == 2 { "Saw" } else { "Notch" }
-  match cut.kept_for {
-    some(piece) => "{verb} {path}, and keep the offcut for piece {piece_number(piece)}"
-    none => "{verb} {path}"
+  var text = "{verb} {path}"
+  if cut.stop_short > 0 {
+    text.add(", stopping {length_text(cut.stop_short)} short of the corner")
   }
+
+  if cut.kept_for is some(piece) {
+    text.add(", and keep the offcut for piece {piece_number(piece)}")
+  }
+
+  text
 }
 
 // The cuts leave the piece's hull, less any notch. A notch's path runs clockwise around it, and a
 // straight path has no area.
 fn needs_trimming(shape: Shape, cuts: [SawCut]) -> Bool {
   sawn = twice_area(convex_hull(shape.outline)) + cuts.sum(cut => twice_area(cut.path))
-  twice_area(shape.outline) < sawn
+  twice_area(shape.outline) < sawn or cuts.any(cut => cut.stop_short > longest_untrimmed_stop)
 }
 
 // A sliver's width is given in full, so that it doesn't read as 0.

@@ -1,7 +1,7 @@
 // Reads the text back, line by line, against the JSON plan, which json_report.tests judges.
 import json
 import ./jobs { Corners }
-import ./json_report { PieceEntry, Report, ShapeEntry }
+import ./json_report { CutEntry, PieceEntry, Report, ShapeEntry }
 import ./model { Job, Spot, offset_from_line, sides, signed_area }
 import ./samples { numbers_in }
 
@@ -54,6 +54,8 @@ fn has_uncut_hollow(piece: PieceEntry) -> Bool {
   count > piece.cuts.count(cut => cut.path.size == 3)
 }
 
+fn has_long_stop(cut: CutEntry) -> Bool { cut.stop_short is some(length) and length > 1 }
+
 fn Reader.expect_piece(edit self, piece: PieceEntry) {
   outline = piece.on_tile.outline
   size = "{span(outline.map(p => p.0))} x {span(outline.map(p => p.1))}"
@@ -63,10 +65,14 @@ fn Reader.expect_piece(edit self, piece: PieceEntry) {
   for cut in piece.cuts {
     verb = if cut.path.size == 3 { "Notch" } else { "Saw" }
     keep = cut.offcut_for.map(next => ", and keep the offcut for piece {next}")
-    @expect_about("{verb} {listed(cut.path, " to ")}{keep else ""}")
+    stop = cut.stop_short.map(length => ", stopping {length} short of the corner")
+    @expect_about("{verb} {listed(cut.path, " to ")}{stop else ""}{keep else ""}")
   }
 
-  if has_uncut_hollow(piece) { @expect_line("Trim what's left to the mark") }
+  if has_uncut_hollow(piece) or piece.cuts.any(cut => has_long_stop(cut)) {
+    @expect_line("Trim what's left to the mark")
+  }
+
   for hole in piece.on_tile.holes { @expect_about("Cut out the hole {listed(hole)}") }
 
   lay = if piece.turn == 0 { "Lay" } else { "Turn {piece.turn}° counterclockwise, and lay" }
@@ -141,6 +147,7 @@ test "that holds for every turn, and for notches, hollows and several holes" {
   expect pieces.any(piece => not piece.on_tile.holes.is_empty() and piece.turn != 0)
   expect pieces.any(piece => piece.cuts.any(cut => cut.path.size == 3 and cut.offcut_for != none))
   expect pieces.any(piece => has_uncut_hollow(piece))
+  expect pieces.any(piece => piece.cuts.any(cut => has_long_stop(cut)))
 }
 
 // The blade's side is given by a line's direction, so rounding may not take that away.
