@@ -1,5 +1,5 @@
 // Judges what the program prints, as an installer would find it: at the saw, and then on the floor.
-import ./jobs { Corners }
+import ./jobs { Corners, Sample }
 import ./model { Job, Laid, Polygon, Spot, contains, is_near_border, sides, tolerance }
 
 // The model's own rounding. The kerf gets no more leeway than this.
@@ -7,6 +7,9 @@ const float_error: F64 = 1e-6
 
 // A path's ends are rounded to this, which can move a needle's tip much farther along the needle.
 const last_digit: F64 = 0.001
+
+// A notch has no stop if the blade would bite less than this into the piece without one.
+const least_bite: F64 = 0.004
 
 fn rings_of(shape: ShapeEntry) -> List<Polygon> { [shape.outline] + shape.holes }
 
@@ -73,6 +76,22 @@ fn sawn_stretches(cut: CutEntry) -> List<(Spot, Spot)> {
   [(start, stops[0]), (stops[1], end)]
 }
 
+// The stop is the kerf divided by the tangent of the notch's angle, rounded up to 0.1 mm.
+fn expect_right_stop(cut: CutEntry, kerf: F64) {
+  [start, corner, end] = cut.path else panic("a notch has three points")
+  bearings = [start, end].map(p => (p.1 - corner.1).atan2(p.0 - corner.0))
+  angle = bearings[1] - bearings[0]
+  if cut.stop_short is some(stop) {
+    expect kerf * angle.cos() >= least_bite - float_error
+    expect -float_error <= stop - kerf / angle.tan() < 0.1 + float_error
+    expect stop == (stop * 10).round() / 10
+  } else {
+    expect kerf * angle.cos() < least_bite + float_error
+  }
+
+  for (from, to) in sawn_stretches(cut) { expect model.distance(from, to) >= 0.2 - float_error }
+}
+
 // A notch only comes out if its two slots run into each other. They mirror each other, so each
 // one's end has to reach across the notch's middle.
 fn expect_cuts_meet(cut: CutEntry, kerf: F64) {
@@ -105,12 +124,16 @@ fn has_same_line(notch: [Spot], a: Spot, b: Spot) -> Bool {
   [notch[0], notch[2]].all(p => model.offset_from_line(p, a, b).abs() < float_error)
 }
 
+fn lies_on(outline: Polygon, stock: Polygon) -> Bool {
+  outline.all(p => contains([stock], p) or is_near_border([stock], p, tolerance))
+}
+
 // Follows the plan with a model saw, which keeps only the offcuts that the plan says to keep.
 fn expect_sawable(job: Job, tile: TileEntry, kerf: F64) {
   new_tile: Polygon = [(0, 0), (job.width, 0), (job.width, job.height), (0, job.height)]
   var shelf = Map<(Int?, Int), Polygon>()
   shelf[(none, tile.pieces[0].piece)] = new_tile
-  for piece in tile.pieces {
+  for at, piece in tile.pieces {
     var stock = shelf.swap_remove((piece.from_offcut_of, piece.piece)) else panic("no such offcut")
     for cut in piece.cuts {
       (start, end) = (cut.path[0], cut.path[cut.path.size - 1])
@@ -121,8 +144,14 @@ fn expect_sawable(job: Job, tile: TileEntry, kerf: F64) {
       expect [start, end].all(
         p => not contains([stock], p) or is_near_border([stock], p, tolerance)
       )
-      for (from, to) in sawn_stretches(cut) {
-        expect_blade_misses(piece.on_tile.outline, from, to, kerf)
+
+      // The blade has to miss this piece, and any later one that's still part of the same stock.
+      expect lies_on(piece.on_tile.outline, stock)
+      for other in tile.pieces[at..] {
+        if not lies_on(other.on_tile.outline, stock) { continue }
+        for (from, to) in sawn_stretches(cut) {
+          expect_blade_misses(other.on_tile.outline, from, to, kerf)
+        }
       }
 
       var offcut = copy stock
@@ -137,6 +166,7 @@ fn expect_sawable(job: Job, tile: TileEntry, kerf: F64) {
       } else {
         // A snap cutter breaks the stock from edge to edge, so only a saw can stop at a corner.
         expect kerf > 0
+        expect_right_stop(cut, kerf)
         expect_cuts_meet(cut, kerf)
 
         // A notch leaves stock that isn't convex, so it has to come last, and follow the outline.
@@ -146,17 +176,14 @@ fn expect_sawable(job: Job, tile: TileEntry, kerf: F64) {
       }
     }
 
-    expect piece.on_tile.outline.all(
-      p => contains([stock], p) or is_near_border([stock], p, tolerance)
-    )
+    expect lies_on(piece.on_tile.outline, stock)
     expect_freed(piece, stock)
   }
 
   expect shelf.is_empty()
 }
 
-fn expect_good_plan(seed: u64, corners: Corners) {
-  sample = jobs.sample(seed, corners)
+fn expect_good_plan(sample: Sample) {
   (job, kerf) = (sample.job(), F64(sample.rules.kerf) / 1000)
   report = json.decode<Report>(render(sample.plan()))
   expect_right_numbers(report)
@@ -176,15 +203,24 @@ fn expect_good_plan(seed: u64, corners: Corners) {
 }
 
 test "any plan can be sawn as printed, and then covers the floor" (seed: u64, corners: Corners) {
-  expect_good_plan(seed, corners)
+  expect_good_plan(jobs.sample(seed, corners))
 }
 
 test "plans with needle tips and crumbs can be sawn too" {
-  expect_good_plan(each(26, 49_999), :nudged)
+  expect_good_plan(jobs.sample(each(26, 49_999), :nudged))
 }
 
 test "a few hundred plans in a row are good" {
   for seed in 0..100 {
-    for corners in Corners.all { expect_good_plan(u64(seed), corners) }
+    for corners in Corners.all { expect_good_plan(jobs.sample(u64(seed), corners)) }
+  }
+}
+
+test "plans are good for blades so thin that a stop's rounding matters" {
+  kerf = each(4, 30, 70, 100)
+  for seed in 0..20 {
+    var sample = jobs.sample(u64(seed), :anywhere)
+    sample.rules.kerf = kerf
+    expect_good_plan(sample)
   }
 }
