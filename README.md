@@ -91,7 +91,8 @@ The proofs are about the plan in whole micrometres, in runs that finish. Turning
 **Proved:**
 - The shape that's marked on a tile is the piece's own, holes and all, never flipped or stretched. Turning it by the plan's degrees lines it up with its cell.
 - When a place is found for a piece on an offcut, all of its corners are on that offcut, and its turn is one of those that the search was given.
-- No part of a piece's outline is on the waste side of any of its own cuts, and each cut's offcut is a full kerf from all that's on the piece's side. This is about a cut's exact line. That the printed path follows that line, and in the same direction, is only tested, and so is the blade's width at a notch's corner.
+- No part of a piece's outline is on the waste side of any of its own cuts, and each cut's offcut is a full kerf from all that's on the piece's side. This is about a cut's exact line. That a straight cut's printed path follows that line, and in the same direction, is only tested.
+- If a notch's cuts end at their stop, the blade's full width stays on the waste side of both, so it doesn't enter the piece at the corner. Where a notch has no stop, it enters by less than 0.004 mm. That the stop is no longer than the rule gives, and that the two cuts meet and free the offcut, is only tested.
 - With no kerf, each of the cuts that are worked out for a piece is one straight line, and never a notch.
 - The offcuts from cutting out one piece all lie within the stock that it was cut from, and are at least a kerf apart from each other. That each is used once, and that the plan names the right one for a piece, is only tested.
 - The whole tiles' numbers follow the cut tiles' without a gap or a repeat, and the last is the count.
@@ -110,7 +111,7 @@ The layout is checked to cover the floor exactly, apart from grout, down to the 
 
 **Only tested,** on random rooms:
 - The JSON plan is judged by a separate model. Its pieces and whole tiles cover the room as it was given, to 0.01 mm, and its count, positions and turns are right.
-- A model saw follows that plan. The cuts can be made in the order given, they free each piece, and the blade runs through none. Trimming a hollow and cutting out a hole aren't modeled.
+- A model saw follows that plan, and stops where it says. The cuts can be made in the order given, they free each piece and each offcut that's kept, and the blade runs through no piece. With no kerf, every cut goes right across its stock. Trimming a hollow and cutting out a hole aren't modeled.
 - The text and the drawing are read back, and show the same plan as the JSON. Each cut in the text shows which way to saw.
 - The room and each option mean the same to the command as to those tests.
 

@@ -5,6 +5,8 @@
 // taken out whole, by two cuts that stop at its corner, or just short of a sharp one. Other hollows
 // and holes are shaped last, when the blade can't reach anything that will be used. A snap cutter
 // takes out no notch.
+part proofs/blade
+
 import ./convex { Side, Sketch, Spot, is_behind, left_of, nearest_point, spot }
 import ./geometry {
   Point, Segment, Share, bend, convex_hull, edge, edges, handedness, keeps_on_left,
@@ -34,6 +36,12 @@ pub data Course { first: Segment, second: Segment }
 
 pub spec fn is_straight(cut: Cut) -> Bool {
   cut.path.size == 2 and cut.course.first == cut.course.second
+}
+
+pub spec fn is_safe_notch(cut: Cut, kerf: Int) -> Bool {
+  cut.path == [cut.course.first.from, cut.course.first.to, cut.course.second.to]
+    and cut.course.first.to == cut.course.second.from
+    and blade_stays_out(cut.course, cut.stop_short, kerf)
 }
 
 pub spec fn leftness(line: Segment, p: Point) -> Int { handedness(line.from, line.to, p) }
@@ -102,6 +110,10 @@ pub fn cut_out(stock: Offcut, outline: [Point], kerf: Gap) -> List<Cut> {
 
   // A snap cutter can only break the stock along one straight line.
   claim every cut in result { kerf > 0 or is_straight(cut) }
+
+  // A notch's path is its exact course, and the blade's full width stays out of the piece at its
+  // corner.
+  claim every cut in result { is_straight(cut) or is_safe_notch(cut, kerf) }
 
   hull = convex_hull(outline)
   notch = best_notch(stock, outline, hull, kerf)
@@ -203,6 +215,8 @@ fn Notch.far_sides(self, kerf: Gap) -> (Side, Side) {
 fn stop_for(a: Point, b: Point, kerf: Gap) -> Int? {
   require a.cross(b) > 0
 
+  claim if result is some(stop) { is_enough(a.x, a.y, b.x, b.y, stop, kerf) }
+
   stop = if would_bite(a, b, kerf) { clear_stop(a, b, kerf) } else { 0 }
   shorter_side = Int(min(a.dot(a), b.dot(b))).isqrt()
   if shorter_side - stop < least_notch_side { return none }
@@ -281,6 +295,7 @@ proof fn handover(a: Int, b: Int, c: Int, d: Int, u: Int, v: Int) {
 // Returns the notch that frees the most, of those that beat a straight cut across their mouths.
 fn best_notch(stock: Offcut, outline: [Point], hull: [Point], kerf: Gap) -> Notch? {
   claim if result is some(notch) { kerf > 0 and spares_outline(notch.course(), outline) }
+  claim if result is some(notch) { blade_stays_out(notch.course(), notch.stop_short, kerf) }
 
   // No kerf means a snap cutter, which can't stop at a corner.
   if kerf == 0 { return none }
@@ -288,13 +303,16 @@ fn best_notch(stock: Offcut, outline: [Point], hull: [Point], kerf: Gap) -> Notc
   var notches = List<Notch>()
   for index, from in outline {
     invariant every notch in notches { spares_outline(notch.course(), outline) }
+    invariant every notch in notches { blade_stays_out(notch.course(), notch.stop_short, kerf) }
 
     (corner, to) = (outline[(index + 1) % outline.size], outline[(index + 2) % outline.size])
     if bend(from, corner, to) >= 0 { continue }
     at = hull.find(from) else continue
     if edge(hull, at).to != to { continue }
-    stop_short = stop_for(from.minus(corner), to.minus(corner), kerf) else continue
+    (a, b) = (from.minus(corner), to.minus(corner))
+    stop_short = stop_for(a, b, kerf) else continue
     notch = Notch { mouth: Segment { from, to }, corner, stop_short }
+    proof stop_keeps_blade_out(notch.course(), a, b, stop_short, kerf)
 
     // The cuts on either side of the mouth will have been made first.
     (before, after) =
