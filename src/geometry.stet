@@ -255,6 +255,7 @@ fn half_hull(sorted: [Point], rightward: ProofOnly<Bool>) -> List<Point> {
 
   var chain = List<Point>()
   for at, p in sorted {
+    // The chain wraps the points so far, and ends at the last of them.
     invariant if at == 0 {
       chain.is_empty()
     } else {

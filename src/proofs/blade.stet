@@ -74,8 +74,6 @@ proof fn stop_keeps_blade_out(course: Course, a: Point, b: Point, stop: Int, ker
   prove every p: Point {
     is_clear_at(p, course.second, course.first, corner, course.second.to, stop, kerf)
   } by {
-    prove -leftness(course.second, p) == b.y * (p.x - corner.x) - b.x * (p.y - corner.y)
-    prove leftness(course.first, p) == a.y * (p.x - corner.x) - a.x * (p.y - corner.y)
     point_is_clear(b.y, b.x, a.y, a.x, p.y - corner.y, p.x - corner.x, stop, kerf)
   }
 }
@@ -120,10 +118,8 @@ proof fn stop_prevents_bite(
   claim across * dot <= along * cross
 
   prove (along * along) * (kerf * kerf) >= (stop * stop * square) * (kerf * kerf)
-  prove (kerf * kerf * square) * (stop * stop) >= (across * across) * (stop * stop)
 
   roots_keep_order(across * stop, along * kerf)
-  prove along * cross * kerf >= across * dot * kerf
 }
 
 proof fn roots_keep_order(low: Int, high: Int) {
@@ -141,5 +137,4 @@ proof fn bite_is_bounded(depth: Int, across: Int, dot: Int, square: Int, kerf: I
   claim square * (depth * depth) <= (kerf * dot) * (kerf * dot)
 
   prove (square * depth) * (square * depth) <= (across * dot) * (across * dot)
-  prove (across * dot) * (across * dot) <= square * ((kerf * dot) * (kerf * dot))
 }
