@@ -80,9 +80,9 @@ The packing is approximate, so a cleverer plan may save a few tiles. The largest
 A hall of 200 m by 200 m with 432 round columns, in 300 mm tile, takes about 0.2 seconds. Where unused offcuts pile up and no two are alike, the time grows with the square of the cut pieces: a wedge of 2 km with 11,500 of them takes 5 seconds. The SVG draws every tile, so for that hall it's over 50 MB.
 
 No job is refused for its size, so one that's large enough can run out of memory:
-- Text or JSON takes about 1 KB for each cut piece. That's under 20 MB for the hall, and 300 MB for the largest room, 20 km square, in 300 mm tile.
+- Text or JSON takes about 1 KB for each cut piece. That's under 20 MB for the hall, and 300 MB for the largest room, 20 km square, in 300 mm tile that's square to the walls.
 - The SVG also takes about 400 bytes for every tile. That's 180 MB for the hall, and 630 MB for a floor that's 400 m square.
-- A piece with very many corners takes more: 30 MB for a round one with 1,000, and nearly 1 GB with 5,000.
+- A piece with very many corners takes more: 30 MB for a round one with 1,000, and about 750 MB with 5,000.
 
 ## What's proved, checked and tested
 
@@ -92,7 +92,7 @@ The proofs are about the plan in whole micrometres, in runs that finish. Turning
 - The shape that's marked on a tile is the piece's own, holes and all, never flipped or stretched. Turning it by the plan's degrees lines it up with its cell.
 - When a place is found for a piece on an offcut, all of its corners are on that offcut, and its turn is one of those that the search was given.
 - No part of a piece's outline is on the waste side of any of its own cuts, and each cut's offcut is a full kerf from all that's on the piece's side. This is about a cut's exact line. That a straight cut's printed path follows that line, and in the same direction, is only tested.
-- If a notch's cuts end at their stop, the blade's full width stays on the waste side of both, so it doesn't enter the piece at the corner. Where a notch has no stop, it enters by less than 0.004 mm. That the stop is no longer than the rule gives, and that the two cuts meet and free the offcut, is only tested.
+- If a notch's cuts end at their stop, the blade's full width stays on the waste side of both, so it doesn't enter the piece at the corner. Where a notch has no stop, it enters by less than 0.004 mm. That the plan prints this stop, that it's no longer than the rule gives, and that the two cuts meet and free the offcut, is only tested.
 - With no kerf, each of the cuts that are worked out for a piece is one straight line, and never a notch.
 - The offcuts from cutting out one piece all lie within the stock that it was cut from, and are at least a kerf apart from each other. That each is used once, and that the plan names the right one for a piece, is only tested.
 - The whole tiles' numbers follow the cut tiles' without a gap or a repeat, and the last is the count.

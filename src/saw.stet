@@ -210,8 +210,7 @@ fn Notch.far_sides(self, kerf: Gap) -> (Side, Side) {
 }
 
 // Returns how far short of the corner both cuts have to stop, or none if they can't take the notch
-// out. The sides `a` and `b` point away from the corner, and the waste is counterclockwise from
-// `a`.
+// out. The sides `a` and `b` point away from the corner, with the waste to the left of `a`.
 fn stop_for(a: Point, b: Point, kerf: Gap) -> Int? {
   require a.cross(b) > 0
 
@@ -235,16 +234,14 @@ fn would_bite(a: Point, b: Point, kerf: Gap) -> Bool {
   square >= least_trim * least_trim * a.dot(a) * b.dot(b)
 }
 
-// The blade fits between the sides from the kerf divided by the angle's tangent. This rounds that
-// up.
+// Returns the kerf divided by the angle's tangent, rounded up. From there on, the blade fits.
 fn clear_stop(a: Point, b: Point, kerf: Gap) -> i128 {
   steps = -(-kerf * a.dot(b)).floor_div(a.cross(b) * stop_step)
   steps * stop_step
 }
 
 // The offcut's tip is the kerf divided by the tangent of half the angle from the corner, along each
-// side. A blade that's thinner than `stop_step` may stop before that, and leave the offcut
-// attached.
+// side. A blade that's thinner than `stop_step` may stop before that, and not free the offcut.
 fn cuts_meet(a: Point, b: Point, kerf: Gap, stop: Int) -> Bool {
   angle = F64(a.cross(b)).atan2(F64(a.dot(b)))
   F64(stop) * (angle / 2).tan() < F64(kerf)

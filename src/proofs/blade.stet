@@ -1,6 +1,9 @@
 // Why the blade stays out of the piece at a notch's corner.
 part of saw
 
+// README.md's limit, in micrometres. It's kept apart from the code's own, which it judges.
+const bite_limit = 4
+
 pub spec fn blade_stays_out(course: Course, stop: Int, kerf: Int) -> Bool {
   (first, second, corner) = (course.first, course.second, course.first.to)
   every p: Point {
@@ -11,7 +14,7 @@ pub spec fn blade_stays_out(course: Course, stop: Int, kerf: Int) -> Bool {
 
 // The blade's slot runs along the waste side of `sawn`, a kerf wide, from `stop` before the corner
 // and out through `end`. If p is in it, then p isn't past the notch's `other` side, where the piece
-// is. With no stop it may be, but by less than `least_trim`.
+// is. With no stop it may be, but by less than `bite_limit`.
 pub spec fn is_clear_at(
   p: Point,
   sawn: Segment,
@@ -38,7 +41,7 @@ pub spec fn is_in_slot(along: Int, across: Int, square: Int, stop: Int, kerf: In
 }
 
 pub spec fn is_harmless(depth: Int, square: Int, stop: Int) -> Bool {
-  depth <= 0 or (stop == 0 and depth * depth < least_trim * least_trim * square)
+  depth <= 0 or (stop == 0 and depth * depth < bite_limit * bite_limit * square)
 }
 
 // The stop is at least the kerf over the angle's tangent, or there's none and the bite is tiny. The
@@ -47,7 +50,7 @@ spec fn is_enough(ax: Int, ay: Int, bx: Int, by: Int, stop: Int, kerf: Int) -> B
   bite = kerf * (ax * bx + ay * by)
   squares = (ax * ax + ay * ay) * (bx * bx + by * by)
   (stop >= 0 and stop * (ax * by - ay * bx) >= bite)
-    or (stop == 0 and bite * bite < least_trim * least_trim * squares)
+    or (stop == 0 and bite * bite < bite_limit * bite_limit * squares)
 }
 
 proof fn stop_keeps_blade_out(course: Course, a: Point, b: Point, stop: Int, kerf: Int) {
