@@ -1,7 +1,7 @@
 # Notes
 
 ## Open questions
-- **What about a blade that's thinner than 0.1 mm?** Rounding its stop up to 0.1 mm can end a notch's two cuts before they meet, so the offcut wouldn't come free. Rule 8 wins, and such a notch is passed over. The alternative is a finer stop for such blades.
+None.
 
 ## Rules that must always hold
 1. My pieces cover the floor exactly, apart from grout, even where a corner or a hole splits a tile into several.
@@ -12,9 +12,16 @@
 6. If I make the cuts in the order given, and stop where it says, the blade's full width never enters any piece, even at a notch's corner.
 7. The count is the number of tiles that the plan uses, so I don't run short.
 8. An offcut is kept for a piece only if my cutter can free it whole.
+9. With `--joints factory`, no sawn edge lies at a joint that shows.
+10. Skirting and covered areas never raise my count above what it is with neither.
+11. A factory edge is never had by flipping a piece, by a turn that I didn't allow, or by skimping the kerf.
 
 ## Other rules
-- A sawn edge may lie at a grout joint.
+- A wall that stands in the grout gap, more than 0.01 mm from a piece's edge, doesn't run along it. That edge is a joint edge, and shows unless it's hidden.
+- A wall that's drawn in several parts is one straight wall if its corners are in line, apart from their rounding to 0.001 mm.
+- Skirting reaches round the end of a wall, as far as it does from its face.
+- An edge that's under 0.004 mm from its tile's edge is a factory edge, since no cut is made there.
+- If skirting and covered areas leave the count the same, I get the plan that uses them.
 - Pieces run right up to the outline. For an expansion gap, draw the outline that much smaller.
 - Very thin pieces, and holes or slots that are narrower than the blade, are planned like any other, with no warning.
 - Whole tiles are never turned, so laying a piece unturned is always allowed, whatever `--turns` lists.
@@ -23,8 +30,9 @@
 - A notch's cut that's stopped at or short of its corner is taken to end there. A round blade's overcut on the underside isn't allowed for.
 - A notch has no stop if the blade would bite into the piece at its corner by under 0.004 mm, which is within the tolerance.
 - A notch with under 0.2 mm of either side to saw, after any stop, is too small to mark. It's passed over, and trimmed like any other hollow.
+- With a blade under 0.1 mm, a notch whose cuts wouldn't meet is passed over.
 - Parts of a tile that meet at only a point are separate pieces.
 - Rows and columns form a straight grid, with no offset between rows.
 - Pieces are numbered row by row from the bottom of the grid, and from left to right. Cut tiles are numbered from 1, and whole tiles follow them.
 - A cut across a very small tip is drawn longer than the stock, and at least 5 mm long, so that its direction is clear. Its ends may be off the tile.
-- A field in the room's file other than `outline` and `holes` is refused, so that a misspelled `holes` isn't tiled over.
+- A field in the room's file other than `outline`, `holes` and `covered` is refused, so that a misspelled `holes` isn't tiled over.
