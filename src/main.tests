@@ -381,3 +381,14 @@ test "a trim is called for once, by a stop of over 1 mm or by another hollow" wi
     expect printed.count("Trim what's left to the mark") == trims
   })
 }
+
+test "a covered area that crosses itself makes a bad room" with scenarios {
+  room = `{"outline": [[0,0], [353,0], [353,906], [0,906]], "covered": [`
+    + `[[303,-50], [400,-50], [400,450], [303,450]], [[0,0], [200,200], [200,0], [0,200]]]}`
+  with_tool(() => {
+    expect run_command("- --tile 300x300 --grout 3 --kerf 2", input: room) == CommandResult {
+      exit_code: 1,
+      stderr: "tilenest: bad room: covered area 2 crosses or comes within 0.05 mm of itself, on the wall from (0, 0)\n",
+    }
+  })
+}

@@ -9,46 +9,64 @@ import ./units
 // onto the grid shifts each corner by less than a tenth of that, so it can't make two walls meet.
 const clearance = 50
 
-data RoomFile is Json { outline: List<(F64, F64)>, holes: List<List<(F64, F64)>> = [] }
+data RoomFile is Json {
+  outline: List<(F64, F64)>,
+  holes: List<List<(F64, F64)>> = [],
+  covered: List<List<(F64, F64)>> = [],
+}
 
-// The outline is ring 0, and the holes count from 1.
+// The outline is ring 0, and the holes count from 1. So do the covered areas, each of which is
+// checked as an outline of its own.
 pub type RoomError =
   | too_far(ring: Int)
   | no_area(ring: Int)
   | walls_meet(ring: Int, other_ring: Int, near: Point)
   | hole_outside(ring: Int)
   | hole_in_hole(ring: Int, outer_ring: Int)
+  | bad_covered_area(number: Int, problem: RoomError)
 
-fn ring_name(ring: Int) -> Text {
-  if ring == 0 { "the outline" } else { "hole {ring}" }
+fn ring_name(ring: Int, outline: Str) -> Text {
+  if ring == 0 { outline } else { "hole {ring}" }
 }
 
-pub fn RoomError.message(self) -> Text {
+// `outline` is what to call ring 0.
+pub fn RoomError.message(self, outline: Str = "the outline") -> Text {
   match self {
-    :too_far(ring) => "{ring_name(ring)} has a corner more than 10 km from (0, 0) along an axis"
-    :no_area(ring) => "{ring_name(ring)} needs three corners that aren't in line"
+    :too_far(ring) =>
+      "{ring_name(ring, outline)} has a corner more than 10 km from (0, 0) along an axis"
+    :no_area(ring) => "{ring_name(ring, outline)} needs three corners that aren't in line"
     :walls_meet(ring, other_ring, near) => {
-      other = if ring == other_ring { "itself" } else { ring_name(other_ring) }
-      "{ring_name(ring)} crosses or comes within 0.05 mm of {other}, on the wall from {units.point_text(near)}"
+      other = if ring == other_ring { "itself" } else { ring_name(other_ring, outline) }
+      "{ring_name(ring, outline)} crosses or comes within 0.05 mm of {other}, on the wall from {units.point_text(near)}"
     }
-    :hole_outside(ring) => "{ring_name(ring)} is outside the outline"
-    :hole_in_hole(ring, outer_ring) => "{ring_name(ring)} is inside {ring_name(outer_ring)}"
+    :hole_outside(ring) => "{ring_name(ring, outline)} is outside the outline"
+    :hole_in_hole(ring, outer_ring) =>
+      "{ring_name(ring, outline)} is inside {ring_name(outer_ring, outline)}"
+    :bad_covered_area(number, problem) => problem.message("covered area {number}")
   }
 }
 
-// A floor whose walls keep clear of each other, and whose holes lie inside it.
-pub type Room { pub readonly floor: Shape }
+// A floor whose walls keep clear of each other, and whose holes lie inside it. The covered areas,
+// where it ends up under units or a bath, may overlap anything.
+pub type Room { pub readonly floor: Shape, pub readonly covered: List<Ring> = [] }
 
 pub fn parse(text: [u8]) -> Room {
   file = json.decode_strict<RoomFile>(text)
   var rings = List<Ring>()
-  for index, corners in [file.outline] + file.holes {
-    rings.push(corners.map(((x, y)) => {
-      units.point_from_millimetres(x, y) else fail RoomError.too_far(index)
-    }))
+  for index, corners in [file.outline] + file.holes { rings.push(read_ring(index, corners)) }
+
+  var room = Room.new(rings[0], rings[1..])
+  for index, corners in file.covered {
+    room.cover(read_ring(0, corners)) catch problem {
+      fail RoomError.bad_covered_area(index + 1, problem)
+    }
   }
 
-  Room.new(rings[0], rings[1..])
+  room
+}
+
+fn read_ring(ring: Int, corners: [(F64, F64)]) -> Ring {
+  corners.map(((x, y)) => units.point_from_millimetres(x, y) else fail RoomError.too_far(ring))
 }
 
 // The rings may run in either direction, and may end by repeating their first corner.
@@ -65,6 +83,9 @@ pub fn Room.new(outline: [Point], holes: [Ring]) -> Room {
 
   Room { floor: Shape { outline: rings[0], holes: rings[1..] } }
 }
+
+// Adds a covered area, which has to be as sound as a room's outline.
+pub fn Room.cover(edit self, area: [Point]) { @covered.push(Room.new(area, []).floor.outline) }
 
 fn without_repeats(ring: [Point]) -> Ring {
   edges(ring).filter(side => side.from != side.to).map(side => side.from)

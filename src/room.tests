@@ -2,8 +2,10 @@ import ./samples { ring }
 
 const square = "[[0, 0], [100, 0], [100, 100], [0, 100]]"
 
-fn problem(outline: Str, holes: Str = "") -> Text {
-  _ = parse("\{\"outline\": {outline}, \"holes\": [{holes}]}") catch RoomError(e) {
+fn problem(outline: Str, holes: Str = "", covered: Str = "") -> Text {
+  _ = parse(
+    "\{\"outline\": {outline}, \"holes\": [{holes}], \"covered\": [{covered}]}"
+  ) catch RoomError(e) {
     return e.message()
   }
 
@@ -53,4 +55,28 @@ test "a corner has to be in range" {
 
 test "a misspelled field is refused, since ignoring it would tile over the holes" {
   expect parse(`{"outline": [[0,0], [9,0], [0,9]], "hole": []}`) fails json.Error { .. }
+}
+
+test "covered areas are tidied like the outline" {
+  room = parse(`{"outline": [[0,0], [9,0], [0,9]], "covered": [[[1,1], [1,2], [2,1], [1,1]]]}`)
+  expect room.covered == [ring([(2000, 1000), (1000, 2000), (1000, 1000)])]
+}
+
+test "covered areas may have inside corners, and overlap walls, holes and each other" {
+  l_shape = "[[-9,-9], [50,-9], [50,25], [25,25], [25,50], [-9,50]]"
+  outside = "[[200,10], [220,10], [220,20]]"
+  expect problem(square, "[[20,20], [30,20], [20,30]]", "{l_shape}, {square}, {square}, {outside}")
+    == "none"
+}
+
+test "a covered area that isn't sound is named" {
+  (area, message) = each(
+    ("[]", "needs three corners that aren't in line"),
+    ("[[0,0], [5,5], [9,9]]", "needs three corners that aren't in line"),
+    ("[[0,0], [1e300,0], [0,9]]", "has a corner more than 10 km from (0, 0) along an axis"),
+    ("[[0,0], [9,9], [9,0], [0,9]]", "crosses or comes within 0.05 mm of itself"),
+    ("[[0,0], [9,0], [5,0.01]]", "crosses or comes within 0.05 mm of itself"),
+  )
+  expect problem(square, "[[20,20], [30,20], [20,30]]", "{square}, {area}")
+    .starts_with("covered area 2 {message}")
 }
