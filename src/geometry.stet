@@ -82,6 +82,13 @@ pub fn Segment.x_at(self, y: Int) -> Int {
   @from.x + Int((i128(y - @from.y) * @direction().x).floor_div(@direction().y))
 }
 
+// Returns true if the segment runs along a side of the rectangle from the origin to `size`, or at
+// most `slack` from it.
+pub fn Segment.follows_border(self, size: Point, slack: Int) -> Bool {
+  [0, size.x].any(x => (@from.x - x).abs() <= slack and (@to.x - x).abs() <= slack)
+    or [0, size.y].any(y => (@from.y - y).abs() <= slack and (@to.y - y).abs() <= slack)
+}
+
 // Returns true if each segment passes from one side of the other to its far side. Touching isn't
 // crossing.
 pub fn Segment.crosses(self, other: Segment) -> Bool {

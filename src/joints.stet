@@ -1,0 +1,123 @@
+// Finds the edges of the pieces that lie at a grout joint. They're measured against the room as it
+// was given, so the grid's angle makes no difference.
+import vectors { vec2 }
+import ./box_tree { BoxTree }
+import ./convex { Spot, spot }
+import ./geometry { Point, Segment, edges }
+import ./grid { Grid }
+import ./layout { Layout, Piece }
+import ./room { Room }
+
+// An edge that misses a limit by up to this many micrometres still meets it.
+const tolerance = 10
+
+// Rounding leaves a corner in the middle of a straight wall less than this far out of line.
+const least_bend = 2
+
+// The edge is measured from the corner of its piece's cell.
+pub data Joint { edge: Segment, shows: Bool = true }
+
+// Returns the joint edges of each of the layout's pieces, in its outline's order and direction.
+pub fn find(room: Room, grid: Grid, layout: Layout) -> List<List<Joint>> {
+  walls = Lines(room.floor.rings().flat_map(ring => straight_walls(ring)))
+  layout.pieces.map(piece => joints_of(piece, grid, walls))
+}
+
+fn joints_of(piece: Piece, grid: Grid, walls: Lines) -> List<Joint> {
+  var found = List<Joint>()
+  for edge in edges(piece.shape.outline) {
+    if not edge.follows_border(grid.tile_size(), 0) { continue }
+    laid = Segment {
+      from: grid.to_room(piece.cell, edge.from),
+      to: grid.to_room(piece.cell, edge.to),
+    }
+
+    if not walls.gaps_along(laid).is_empty() { found.push(Joint { edge }) }
+  }
+
+  found
+}
+
+// Returns a ring's sides, joining those that were one straight wall before they were rounded.
+fn straight_walls(ring: [Point]) -> List<Segment> {
+  around = ring + ring + ring
+  bends = List
+    .filled_by(ring.size, index => index + 1)
+    .filter(at => not is_straight(around[at - 1..at + 2]))
+  if bends.size < 2 { return edges(ring) }
+
+  var walls = List<Segment>()
+  for index, first in bends {
+    last = if index + 1 < bends.size { bends[index + 1] } else { bends[0] + ring.size }
+    if is_straight(around[first..last + 1]) {
+      walls.push(Segment { from: around[first], to: around[last] })
+    } else {
+      // It's a curve, too gentle to tell at any one corner.
+      for at in first..last { walls.push(Segment { from: around[at], to: around[at + 1] }) }
+    }
+  }
+
+  walls
+}
+
+fn is_straight(path: [Point]) -> Bool {
+  line = Segment { from: path[0], to: path[path.size - 1] }
+  path.all(p => line.is_near_point(p, least_bend))
+}
+
+type Lines { segments: List<Segment>, tree: BoxTree }
+
+fn Lines.new(take segments: List<Segment>) -> Lines {
+  tree = BoxTree(segments.map(segment => segment.bounds()))
+  Lines { segments, tree }
+}
+
+// Part of an edge, or of its line. Both ends are distances along it from the edge's start.
+data Stretch { start: F64, end: F64 }
+
+// Returns the parts of the edge that none of the lines runs along or crosses.
+fn Lines.gaps_along(self, edge: Segment) -> List<Stretch> {
+  // Turning a crumb into the room can round both ends of an edge to the same point.
+  if edge.from == edge.to { return [] }
+
+  length = spot(edge.direction()).length()
+  met = @tree.near(edge.bounds(), tolerance)
+    .filter_map(index => stretch_near(edge, @segments[index], tolerance))
+    .sorted_by(stretch => stretch.start)
+  var gaps = List<Stretch>(), reached = 0.0
+  for stretch in met + [Stretch { start: length, end: length }] {
+    gap = Stretch { start: reached, end: min(stretch.start, length) }
+    if gap.start < gap.end { gaps.push(gap) }
+    reached = max(reached, stretch.end)
+  }
+
+  gaps
+}
+
+// Returns the part of the edge's line that's within reach of another segment.
+fn stretch_near(edge: Segment, other: Segment, reach: Int) -> Stretch? {
+  // The little extra keeps floating point from losing what's exactly at the limit.
+  radius = F64(reach) + 0.001
+  (a, b) = (seen_from(edge, other.from), seen_from(edge, other.to))
+
+  // What's in reach has a circle at each end, and two straight sides between them.
+  var crossings = List<F64>()
+  for center in [a, b].filter(end => end.y.abs() <= radius) {
+    half = (radius * radius - center.y * center.y).sqrt()
+    crossings.extend([center.x - half, center.x + half])
+  }
+
+  for offset in [radius, -radius] {
+    shift = (b - a).normalize_or_zero().perpendicular() * offset
+    (p, q) = (a + shift, b + shift)
+    if (p.y < 0) != (q.y < 0) { crossings.push(p.mix(q, p.y / (p.y - q.y)).x) }
+  }
+
+  Stretch { start: try crossings.min(), end: try crossings.max() }
+}
+
+// Returns how far a point is along the edge from its start, and how far to its left.
+fn seen_from(edge: Segment, p: Point) -> Spot {
+  (along, step) = (edge.direction(), p.minus(edge.from))
+  vec2(F64(along.dot(step)), F64(along.cross(step))) / spot(along).length()
+}
