@@ -6,6 +6,7 @@ import ./geometry {
 }
 import ./grid { Gap, Grid }
 import ./plan { CutTile, Plan, Step }
+import ./saw
 
 // The claims say what a plan that passes is sure to be like. They leave out that no piece lies
 // inside another, and that pieces don't overlap when there's no kerf. That part is only tested.
@@ -40,6 +41,19 @@ pub fn is_sound(plan: Plan) -> Bool {
     }
   }
 
+  // Every joint edge that shows lies along an edge of its tile.
+  claim if result and plan.joints is some(joints) {
+    every tile in plan.cut_tiles {
+      every step in tile.steps {
+        every joint in joints[step.piece] {
+          if joint.shows {
+            is_along_rim(step.placement.edge_on_tile(joint.edge), plan.grid)
+          }
+        }
+      }
+    }
+  }
+
   cuts_each_piece_once(plan) and plan.cut_tiles.all(tile => is_tile_sound(plan, tile))
 }
 
@@ -58,6 +72,14 @@ pub spec fn has_allowed_turns(plan: Plan, tile: CutTile) -> Bool {
 
 pub spec fn lies_on_tile(outline: [Point], grid: Grid) -> Bool {
   every p in outline { 0 <= p.x <= grid.width and 0 <= p.y <= grid.height }
+}
+
+// For a side that lies on the tile, both ends are under 0.004 mm from the same edge of it.
+pub spec fn is_along_rim(side: Segment, grid: Grid) -> Bool {
+  max(side.from.x, side.to.x) < 4
+    or max(side.from.y, side.to.y) < 4
+    or min(side.from.x, side.to.x) > grid.width - 4
+    or min(side.from.y, side.to.y) > grid.height - 4
 }
 
 fn cuts_each_piece_once(plan: Plan) -> Bool {
@@ -93,11 +115,20 @@ proof fn indexes_come_once(indexes: [Int], wanted: Int) {
 
 fn is_tile_sound(plan: Plan, tile: CutTile) -> Bool {
   tile.steps.all(step => plan.rules.allows(step.placement.turn))
+    and tile.steps.all(step => hides_sawn_edges(plan, step))
     and all_fit(
       tile.steps.map(step => plan.shape_on_tile(step).outline),
       plan.grid,
       plan.rules.kerf,
     )
+}
+
+fn hides_sawn_edges(plan: Plan, step: Step) -> Bool {
+  joints = plan.joints else return true
+  joints[step.piece].all(joint => {
+    not joint.shows
+      or saw.is_factory_edge(step.placement.edge_on_tile(joint.edge), plan.grid.tile_size())
+  })
 }
 
 fn all_fit(outlines: [Ring], grid: Grid, kerf: Gap) -> Bool {

@@ -2,6 +2,7 @@ import random { Rng }
 import ./geometry { Shape, point }
 import ./grid { Cell, Grid }
 import ./jobs { spot }
+import ./joints { Joint }
 import ./layout { Layout, Piece }
 import ./model { Polygon, contains, offset_from_line, sides }
 import ./placement { Placement, Turn }
@@ -15,7 +16,7 @@ fn step(piece: Int, x: Int, y: Int, turn: Turn = :straight) -> Step {
 }
 
 // Audits a plan for two 100 mm squares, on 300 mm tiles, with a 3 mm kerf and half turns.
-fn passes(tiles: [List<Step>]) -> Bool {
+fn passes(tiles: [List<Step>], joints: List<List<Joint>>? = none) -> Bool {
   square = Piece {
     cell: Cell { column: 0, row: 0 },
     shape: Shape { outline: box_mm(0, 0, 100, 100) },
@@ -25,6 +26,7 @@ fn passes(tiles: [List<Step>]) -> Bool {
     grid: Grid { width: 300_000, height: 300_000 },
     rules: Rules { kerf: 3000, turns: [:half] },
     layout: Layout { pieces: [square, square] },
+    joints,
     cut_tiles: tiles.map(steps => CutTile { steps }),
   })
 }
@@ -50,6 +52,15 @@ test "a piece may not lie inside another, however far from its edges" {
 test "a turn has to be allowed" {
   expect passes([[step(0, 0, 0), step(1, 300_000, 300_000, :half)]])
   expect not passes([[step(0, 0, 0), step(1, 200_000, 300_000, :quarter)]])
+}
+
+test "a joint edge that shows has to be along an edge of its tile" {
+  left = Segment { from: point(0, 100_000), to: point(0, 0) }
+  (shown, hidden) = (Joint { edge: left }, Joint { edge: left, shows: false })
+  expect passes([[step(0, 3, 50_000), step(1, 300_000, 300_000, :half)]], [[shown], [shown]])
+  expect not passes([[step(0, 4, 0)], [step(1, 0, 0)]], [[hidden, shown], []])
+  expect not passes([[step(0, 0, 0), step(1, 200_000, 0)]], [[], [shown]])
+  expect passes([[step(0, 0, 0), step(1, 200_000, 0)]], [[shown], [hidden]])
 }
 
 test "the whole kerf has to fit, between edges and between corners" {

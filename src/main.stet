@@ -7,8 +7,9 @@ import ./audit
 import ./cover
 import ./geometry { Point }
 import ./grid { Grid }
+import ./joints { Joint }
 import ./json_report
-import ./layout
+import ./layout { Layout }
 import ./nest
 import ./options { Degrees, Position, TileSize, Turns, Width }
 import ./plan { Plan, Rules }
@@ -17,6 +18,7 @@ import ./svg_report
 import ./text_report
 
 type Format = text | json | svg
+type JointEdges = any | factory
 
 // Fits a tile grid to a room, and plans the cuts. All lengths are in millimetres.
 data Options {
@@ -34,6 +36,8 @@ data Options {
   start: Position = Position { at: Point { x: 0, y: 0 } },
   // the turns that the pattern allows, such as 180 or 90,180,270
   turns: Turns = Turns { allowed: [:straight] },
+  // which edges may lie at a joint that shows
+  joints: JointEdges = :any,
   // how to print the plan
   format: Format = :text,
 }
@@ -46,6 +50,7 @@ Options is cli.Cli {
   angle as "--angle DEGREES",
   start as "--start X,Y",
   turns as "--turns LIST",
+  joints as "--joints",
   format as "--format"
 }
 
@@ -56,6 +61,13 @@ fn Options.grid(self) -> Grid {
     grout: @grout.length,
     degrees: @angle,
     start: @start.at,
+  }
+}
+
+fn Options.joints_in(self, site: Room, laid: Layout) -> List<List<Joint>>? {
+  match @joints {
+    :any => none
+    :factory => joints.find(site, @grid(), laid)
   }
 }
 
@@ -83,6 +95,7 @@ fn main() -> u8 {
         identical(nested.grid, given.grid())
           and nested.rules.kerf == given.kerf.length
           and nested.rules.turns == given.turns.allowed
+          and nested.joints == given.joints_in(site, nested.layout)
       }
   }
 
@@ -101,7 +114,8 @@ fn main() -> u8 {
   }
 
   rules = Rules { kerf: given.kerf.length, turns: given.turns.allowed }
-  nested = nest.nest(given.grid(), layout.lay_out(site, given.grid()), rules)
+  laid = layout.lay_out(site, given.grid())
+  nested = nest.nest(given.grid(), laid, rules, given.joints_in(site, laid))
   io.with_stdout(add => add(render(site, nested, given.format))) catch e {
     return report_error(3, "the plan is incomplete: {e}")
   }

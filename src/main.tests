@@ -103,6 +103,7 @@ test "a bad option is refused by name" with scenarios {
     ("{sizes} --angle inf", "--angle"),
     ("{sizes} --start 1e9,0", "--start"),
     ("{sizes} --turns 90,45", "--turns"),
+    ("{sizes} --joints sawn", "--joints"),
   )
   with_tool(() => {
     refused = run_command("closet.json {arguments}")
@@ -391,4 +392,33 @@ test "a covered area that crosses itself makes a bad room" with scenarios {
       stderr: "tilenest: bad room: covered area 2 crosses or comes within 0.05 mm of itself, on the wall from (0, 0)\n",
     }
   })
+}
+
+// Plans a room in 300 mm tile, with 3 mm of grout and a 2 mm kerf.
+fn expect_plan(room: Str, options: Str, stdout: Str) {
+  with_tool(() => {
+    expect run_command("- --tile 300x300 --grout 3 --kerf 2 {options}", input: room)
+      == CommandResult { stdout }
+  })
+}
+
+const turned_strips_plan: Str = embed "../test/joints/turned_strips.txt"
+
+test "a tile gives two strips with a factory edge, if one may be turned" with scenarios {
+  room = `{"outline": [[0,0], [353,0], [353,906], [0,906]]}`
+  expect_plan(room, "--turns 180 --joints factory", turned_strips_plan)
+}
+
+const shared_edge_plan: Str = embed "../test/joints/shared_edge.txt"
+
+test "two pieces can share one factory edge" with scenarios {
+  room = `{"outline": [[0,0], [100,0], [100,353], [0,353]]}`
+  expect_plan(room, "--joints factory", shared_edge_plan)
+}
+
+const diagonal_plan: Str = embed "../test/joints/diagonal.txt"
+
+test "pieces on a diagonal grid are turned to get their factory edges" with scenarios {
+  room = `{"outline": [[0,0], [400,0], [400,250], [0,250]]}`
+  expect_plan(room, "--angle 45 --start 200,0 --turns 90,180,270 --joints factory", diagonal_plan)
 }

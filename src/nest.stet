@@ -1,24 +1,35 @@
 // Decides which tile each piece is cut from. The largest pieces go first, each onto the smallest
 // offcut that takes it, or else onto a new tile. That's quick, but may not use the fewest tiles.
+//
+// A joint edge that shows has to be a factory edge, so the pieces that have one go before the rest.
 import ./audit
-import ./geometry { Point, bounds_of, convex_hull, twice_area }
+import ./geometry { Point, Segment, bounds_of, convex_hull, twice_area }
 import ./grid { Grid }
+import ./joints { Joint }
 import ./layout { Layout }
 import ./offcut { Offcut, new_tile }
 import ./placement { Placement, Turn }
 import ./plan { CutTile, Plan, Rules, SawCut, Step }
 import ./saw
 
-pub fn nest(grid: Grid, layout: Layout, rules: Rules) -> Plan {
+pub fn nest(grid: Grid, layout: Layout, rules: Rules, joints: List<List<Joint>>? = none) -> Plan {
   claim audit.is_sound(result)
   claim identical(result.grid, grid) and result.layout == layout and result.rules == rules
+  claim result.joints == joints
 
-  plan = Plan { grid, rules, layout, cut_tiles: pack(grid, layout, rules) }
+  showing = match joints {
+    some(by_piece) =>
+      by_piece.map(found => found.filter(joint => joint.shows).map(joint => joint.edge))
+    none => List.filled(layout.pieces.size, List<Segment>())
+  }
+
+  plan = Plan { grid, rules, layout, joints, cut_tiles: pack(grid, layout, rules, showing) }
   if not audit.is_sound(plan) { panic("the cutting plan failed its own check") }
   plan
 }
 
-fn pack(grid: Grid, layout: Layout, rules: Rules) -> List<CutTile> {
+// `showing` lists the edges of each piece that have to be factory edges.
+fn pack(grid: Grid, layout: Layout, rules: Rules, showing: [List<Segment>]) -> List<CutTile> {
   // A piece uses up about as much stock as its hull covers.
   areas = layout.pieces.map(piece => F64(twice_area(convex_hull(piece.shape.outline))) / 2)
   var bench = Bench {
@@ -32,9 +43,11 @@ fn pack(grid: Grid, layout: Layout, rules: Rules) -> List<CutTile> {
   spans = layout.pieces.map(piece => bounds_of(piece.shape.outline).size())
   order = List
     .filled_by(areas.size, index => index)
-    .sorted_by(index => (-spans[index].x - spans[index].y, -areas[index]))
+    .sorted_by(
+      index => (showing[index].is_empty(), -spans[index].x - spans[index].y, -areas[index])
+    )
   for piece in order {
-    bench.cut(piece, layout.pieces[piece].shape.outline, areas[piece])
+    bench.cut(piece, layout.pieces[piece].shape.outline, showing[piece], areas[piece])
   }
 
   bench.tiles
@@ -56,9 +69,9 @@ type Bench {
   stacks: List<Stack> = [],  // from the smallest offcut to the largest, and none is empty
 }
 
-fn Bench.cut(edit self, piece: Int, outline: [Point], area: F64) {
+fn Bench.cut(edit self, piece: Int, outline: [Point], showing: [Segment], area: F64) {
   for index in @stacks.partition_point(stack => stack.area < area)..@stacks.size {
-    placement = @best_placement(@stacks[index].offcut, outline) else continue
+    placement = @best_placement(@stacks[index].offcut, outline, showing) else continue
     stock = @stacks[index].offcut
     spare = @stacks[index].spares.pop_front() else panic("no stack is empty")
     if @stacks[index].spares.is_empty() { _ = @stacks.remove(index) }
@@ -70,16 +83,20 @@ fn Bench.cut(edit self, piece: Int, outline: [Point], area: F64) {
   }
 
   stock = new_tile(@tile_size)
-  placement =
-    @best_placement(stock, outline) else panic("a piece fits the tile that it's clipped to")
+  placement = @best_placement(stock, outline, showing)
+    else panic("a piece fits the tile that it's clipped to")
   @tiles.push(CutTile { steps: [] })
   @add_step(@tiles.size - 1, Step { piece, source: none, placement, cuts: [] }, stock, outline)
 }
 
 // Chooses the placement with the largest leftover. Areas are compared in whole square millimetres,
 // so that rounding doesn't break a tie and turn a piece for nothing.
-fn Bench.best_placement(self, stock: Offcut, outline: [Point]) -> Placement? {
-  stock.placements(outline, @turns).max_by(placement => {
+fn Bench.best_placement(self, stock: Offcut, outline: [Point], showing: [Segment]) -> Placement? {
+  allowed = stock.placements(outline, @turns).filter(placement => {
+    showing.all(side => saw.is_factory_edge(placement.edge_on_tile(side), @tile_size))
+  })
+
+  allowed.max_by(placement => {
     (saw.largest_leftover(stock, outline.map(p => placement.on_tile(p)), @rules.kerf) / 1e6).round()
   })
 }

@@ -1,6 +1,6 @@
 // How a piece is moved between its place on the floor and the tile that it's cut from. A placement
 // can only turn and slide, so there's no way to write a flip.
-import ./geometry { Point, handedness, point, squared_distance }
+import ./geometry { Point, Segment, handedness, point, squared_distance }
 
 // How far a piece is turned counterclockwise after it's cut, to lay it.
 pub table Turn   | degrees: Int {
@@ -24,6 +24,10 @@ pub data Placement { turn: Turn, shift: Point }
 
 // Returns where a point of a piece, measured from its cell's corner, lies on the tile.
 pub fn Placement.on_tile(self, p: Point) -> Point { @turn.undo(p).plus(@shift) }
+
+pub fn Placement.edge_on_tile(self, side: Segment) -> Segment {
+  Segment { from: @on_tile(side.from), to: @on_tile(side.to) }
+}
 
 pub proof fn never_flips_or_stretches(placement: Placement, a: Point, b: Point, c: Point) {
   claim squared_distance(placement.on_tile(a), placement.on_tile(b)) == squared_distance(a, b)

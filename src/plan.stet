@@ -1,6 +1,7 @@
 // A cutting plan. It names pieces by their index in the layout.
 import ./geometry { Point, Shape }
 import ./grid { Gap, Grid }
+import ./joints { Joint }
 import ./layout { Layout, Run }
 import ./placement { Placement, Turn }
 
@@ -18,7 +19,14 @@ pub data Step { piece: Int, source: Int?, placement: Placement, cuts: List<SawCu
 
 pub data CutTile { steps: List<Step> }
 
-pub data Plan { grid: Grid, rules: Rules, layout: Layout, cut_tiles: List<CutTile> }
+// `joints` lists each piece's joint edges, or is none if any edge may lie at a joint.
+pub data Plan {
+  grid: Grid,
+  rules: Rules,
+  layout: Layout,
+  joints: List<List<Joint>>? = none,
+  cut_tiles: List<CutTile>,
+}
 
 pub fn Plan.tile_count(self) -> Int { @layout.whole_count() + @cut_tiles.size }
 

@@ -186,6 +186,12 @@ fn split(stock: Offcut, side: Side, kerf: Gap) -> (Offcut, Offcut) {
   (stock.behind(side), stock.behind(side.across_kerf(kerf)))
 }
 
+// Returns true if an edge of a piece, where it lies on the tile, is the tile's own. Rounding may
+// put it a hair inside, but never so far that a cut is made along it.
+pub fn is_factory_edge(side: Segment, tile_size: Point) -> Bool {
+  side.follows_border(tile_size, least_trim - 1)
+}
+
 // Returns the area of the largest leftover that cutting out the piece can free.
 pub fn largest_leftover(stock: Offcut, outline: [Point], kerf: Gap) -> F64 {
   hull = convex_hull(outline)

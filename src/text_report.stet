@@ -43,11 +43,13 @@ fn summary(plan: Plan) -> List<Text> {
   bought = tile_area * plan.tile_count()
   laid = tile_area * plan.layout.whole_count()
     + plan.layout.pieces.sum(piece => piece.shape.twice_area())
-  [
+  var lines: List<Text> = [
     headline(plan),
     "Cut pieces: {plan.layout.pieces.size} ({plan.reused_count()} from offcuts)",
     "Tile laid: {square_metres(laid).to_fixed(2)} m² of {square_metres(bought).to_fixed(2)} m² bought",
   ]
+  if plan.joints is not none { lines.push("Sawn edges at joints: none") }
+  lines
 }
 
 fn step_lines(plan: Plan, step: Step) -> List<Text> {
