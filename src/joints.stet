@@ -1,10 +1,10 @@
-// Finds the edges of the pieces that lie at a grout joint. They're measured against the room as it
-// was given, so the grid's angle makes no difference.
+// Finds the edges of the pieces that lie at a grout joint, and which of those show. They're
+// measured against the room as it was given, so the grid's angle makes no difference.
 import vectors { vec2 }
 import ./box_tree { BoxTree }
 import ./convex { Spot, spot }
-import ./geometry { Point, Segment, edges }
-import ./grid { Grid }
+import ./geometry { Bounds, Point, Segment, edges }
+import ./grid { Gap, Grid }
 import ./layout { Layout, Piece }
 import ./room { Room }
 
@@ -18,12 +18,18 @@ const least_bend = 2
 pub data Joint { edge: Segment, shows: Bool = true }
 
 // Returns the joint edges of each of the layout's pieces, in its outline's order and direction.
-pub fn find(room: Room, grid: Grid, layout: Layout) -> List<List<Joint>> {
-  walls = Lines(room.floor.rings().flat_map(ring => straight_walls(ring)))
-  layout.pieces.map(piece => joints_of(piece, grid, walls))
+pub fn find(room: Room, grid: Grid, layout: Layout, skirting: Gap) -> List<List<Joint>> {
+  surroundings = Surroundings {
+    walls: Lines(room.floor.rings().flat_map(ring => straight_walls(ring))),
+    skirting,
+  }
+
+  layout.pieces.map(piece => surroundings.joints_of(piece, grid))
 }
 
-fn joints_of(piece: Piece, grid: Grid, walls: Lines) -> List<Joint> {
+type Surroundings { walls: Lines, skirting: Gap }
+
+fn Surroundings.joints_of(self, piece: Piece, grid: Grid) -> List<Joint> {
   var found = List<Joint>()
   for edge in edges(piece.shape.outline) {
     if not edge.follows_border(grid.tile_size(), 0) { continue }
@@ -32,10 +38,21 @@ fn joints_of(piece: Piece, grid: Grid, walls: Lines) -> List<Joint> {
       to: grid.to_room(piece.cell, edge.to),
     }
 
-    if not walls.gaps_along(laid).is_empty() { found.push(Joint { edge }) }
+    if @walls.gaps_along(laid).is_empty() { continue }
+    found.push(Joint { edge, shows: not @is_under_skirting(laid) })
   }
 
   found
+}
+
+// Both ends have to be in reach of the same wall, or the edge may come out between them.
+fn Surroundings.is_under_skirting(self, edge: Segment) -> Bool {
+  reach = @skirting + tolerance
+  @walls.tree.any_near(Bounds { low: edge.from, high: edge.from }, reach, index => {
+    stretch_near(edge, @walls.segments[index], reach) is some(stretch)
+      and stretch.start <= 0
+      and stretch.end >= length_of(edge)
+  })
 }
 
 // Returns a ring's sides, joining those that were one straight wall before they were rounded.
@@ -80,7 +97,7 @@ fn Lines.gaps_along(self, edge: Segment) -> List<Stretch> {
   // Turning a crumb into the room can round both ends of an edge to the same point.
   if edge.from == edge.to { return [] }
 
-  length = spot(edge.direction()).length()
+  length = length_of(edge)
   met = @tree.near(edge.bounds(), tolerance)
     .filter_map(index => stretch_near(edge, @segments[index], tolerance))
     .sorted_by(stretch => stretch.start)
@@ -119,5 +136,7 @@ fn stretch_near(edge: Segment, other: Segment, reach: Int) -> Stretch? {
 // Returns how far a point is along the edge from its start, and how far to its left.
 fn seen_from(edge: Segment, p: Point) -> Spot {
   (along, step) = (edge.direction(), p.minus(edge.from))
-  vec2(F64(along.dot(step)), F64(along.cross(step))) / spot(along).length()
+  vec2(F64(along.dot(step)), F64(along.cross(step))) / length_of(edge)
 }
+
+fn length_of(edge: Segment) -> F64 { spot(edge.direction()).length() }

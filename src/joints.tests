@@ -5,19 +5,19 @@ import ./samples { box_mm, ring, ring_mm }
 import ./units { point_text }
 
 // A room in 300 mm tile, as it lies on the grid.
-data Site { outline: Ring, holes: List<Ring> = [], grout: Int = 3000 }
+data Site { outline: Ring, holes: List<Ring> = [], grout: Int = 3000, skirting: Int = 0 }
 
-// Lists the joint edges where they lie on the grid. The room is turned along with the grid, to
-// several angles, and that may make no difference.
-fn Site.joints(self) -> List<Text> {
+// Lists the joint edges that show, where they lie on the grid. The room is turned along with the
+// grid, to several angles, and that may make no difference.
+fn Site.showing(self) -> List<Text> {
   upright = Grid { width: 300_000, height: 300_000, grout: @grout }
   grid = Grid { ..upright, degrees: each(0.0, 30.0, 45.0, -101.7), start: point(7001, -90_002) }
   room = Room(turned(@outline, grid), @holes.map(hole => turned(hole, grid)))
   layout = lay_out(room, grid)
   var lines = List<Text>()
-  for index, joints in find(room, grid, layout) {
+  for index, joints in find(room, grid, layout, @skirting) {
     corner = grid.corner_of(layout.pieces[index].cell)
-    for joint in joints {
+    for joint in joints.filter(joint => joint.shows) {
       lines.push([joint.edge.from, joint.edge.to].map(p => point_text(corner.plus(p))).join(" to "))
     }
   }
@@ -30,36 +30,38 @@ fn turned(corners: [Point], grid: Grid) -> Ring {
 }
 
 test "an edge where a whole tile's would be is a joint edge, unless it's against a wall" {
-  expect Site { outline: box_mm(0, 0, 353, 300) }.joints() == ["(303, 300) to (303, 0)"]
-  expect Site { outline: box_mm(0, 0, 100, 353) }.joints()
+  expect Site { outline: box_mm(0, 0, 353, 300) }.showing() == ["(303, 300) to (303, 0)"]
+  expect Site { outline: box_mm(0, 0, 100, 353) }.showing()
     == ["(0, 303) to (100, 303)", "(100, 300) to (0, 300)"]
 }
 
 test "there are joints with no grout too" {
-  expect Site { outline: box_mm(0, 0, 350, 300), grout: 0 }.joints() == ["(300, 300) to (300, 0)"]
+  expect Site { outline: box_mm(0, 0, 350, 300), grout: 0 }.showing() == ["(300, 300) to (300, 0)"]
 }
 
 test "a wall has to run along all of an edge" {
   outline = ring_mm([(303, 0), (353, 0), (353, 300), (0, 300), (0, 1), (303, 1)])
-  expect Site { outline }.joints() == ["(300, 1) to (300, 300)", "(303, 300) to (303, 0)"]
+  expect Site { outline }.showing() == ["(300, 1) to (300, 300)", "(303, 300) to (303, 0)"]
 }
 
 test "a hole's sides are walls" {
   outline = box_mm(0, -303, 353, 603)
-  expect Site { outline, holes: [box_mm(300, -10, 303, 310)] }.joints()
+  expect Site { outline, holes: [box_mm(300, -10, 303, 310)] }.showing()
       .count(line => line.starts_with("(303, 300)"))
     == 0
-  expect Site { outline, holes: [box_mm(300, 10, 303, 310)] }.joints().has("(303, 300) to (303, 0)")
+  expect Site { outline, holes: [box_mm(300, 10, 303, 310)] }.showing()
+    .has("(303, 300) to (303, 0)")
 }
 
 test "a wall in the grout isn't along the edge, unless it's within the tolerance" {
-  expect Site { outline: rectangle(point(100_000, 300_008)) }.joints().is_empty()
-  expect Site { outline: rectangle(point(100_000, 300_012)) }.joints() == ["(100, 300) to (0, 300)"]
+  expect Site { outline: rectangle(point(100_000, 300_008)) }.showing().is_empty()
+  expect Site { outline: rectangle(point(100_000, 300_012)) }.showing()
+    == ["(100, 300) to (0, 300)"]
 }
 
 test "a wall may bend within the tolerance, and still run along an edge" {
   outline = ring([(0, 0), (50_000, -6), (100_000, 0), (100_000, 100_000), (0, 100_000)])
-  expect Site { outline }.joints().is_empty()
+  expect Site { outline }.showing().is_empty()
 }
 
 test "a straight wall is joined up, whichever corner comes first, but a gentle curve isn't" {
@@ -69,4 +71,29 @@ test "a straight wall is joined up, whichever corner comes first, but a gentle c
 
   curve = List.filled_by(10, i => point(1000 * i, i * i)) + [point(0, 1000)]
   expect straight_walls(curve).size == 11
+}
+
+test "skirting hides an edge that's at its limit, to within the tolerance" {
+  outline = box_mm(0, 0, 315, 300)
+  expect Site { outline, skirting: each(11_992, 12_000, 100_000_000) }.showing().is_empty()
+  expect Site { outline, skirting: 11_988 }.showing() == ["(303, 300) to (303, 0)"]
+}
+
+test "skirting has to reach both ends of an edge from one wall" {
+  outline = ring_mm([(0, 0), (315, 0), (316, 300), (0, 300)])
+  expect Site { outline, skirting: 12_000 }.showing() == ["(303, 300) to (303, 0)"]
+
+  bay = ring_mm([(0, 0), (313, 0), (314, 150), (313, 300), (0, 300)])
+  expect Site { outline: bay, skirting: 12_000 }.showing() == ["(303, 300) to (303, 0)"]
+}
+
+test "a straight wall that's drawn in parts has one skirting" {
+  outline = ring_mm([(0, 0), (310, 0), (311, 100), (312, 200), (313, 300), (0, 300)])
+  expect Site { outline, skirting: 12_000 }.showing().is_empty()
+}
+
+test "a column has skirting, which reaches only so far past its corners" {
+  site = Site { outline: box_mm(0, -303, 600, 603), holes: [box_mm(306, 4, 400, 296)] }
+  expect Site { ..site, skirting: 4900 }.showing().has("(303, 300) to (303, 0)")
+  expect not Site { ..site, skirting: 5000 }.showing().has("(303, 300) to (303, 0)")
 }

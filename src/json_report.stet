@@ -13,6 +13,7 @@ pub data PieceEntry {
   from_offcut_of: Int?,
   cuts: List<CutEntry>,
   on_tile: ShapeEntry,
+  sawn_joints: List<List<(F64, F64)>>?,
   turn: Int,
   column: Int,
   row: Int,
@@ -46,6 +47,7 @@ pub fn render(plan: Plan) -> Text {
 
 fn piece_entry(plan: Plan, step: Step) -> PieceEntry {
   cell = plan.layout.pieces[step.piece].cell
+  sawn = plan.sawn_joints_on_tile(step).map(side => pairs([side.from, side.to]))
   PieceEntry {
     piece: piece_number(step.piece),
     from_offcut_of: step.source.map(piece => piece_number(piece)),
@@ -55,6 +57,7 @@ fn piece_entry(plan: Plan, step: Step) -> PieceEntry {
       offcut_for: cut.kept_for.map(piece => piece_number(piece)),
     }),
     on_tile: shape_entry(plan.shape_on_tile(step)),
+    sawn_joints: if sawn.is_empty() { none } else { sawn },
     turn: step.placement.turn.degrees,
     column: cell.column,
     row: cell.row,

@@ -38,6 +38,8 @@ data Options {
   turns: Turns = Turns { allowed: [:straight] },
   // which edges may lie at a joint that shows
   joints: JointEdges = :any,
+  // how far the skirting reaches over the floor
+  skirting: Width = Width { length: 0 },
   // how to print the plan
   format: Format = :text,
 }
@@ -51,6 +53,7 @@ Options is cli.Cli {
   start as "--start X,Y",
   turns as "--turns LIST",
   joints as "--joints",
+  skirting as "--skirting MM",
   format as "--format"
 }
 
@@ -67,7 +70,7 @@ fn Options.grid(self) -> Grid {
 fn Options.joints_in(self, site: Room, laid: Layout) -> List<List<Joint>>? {
   match @joints {
     :any => none
-    :factory => joints.find(site, @grid(), laid)
+    :factory => joints.find(site, @grid(), laid, @skirting.length)
   }
 }
 

@@ -104,6 +104,8 @@ test "a bad option is refused by name" with scenarios {
     ("{sizes} --start 1e9,0", "--start"),
     ("{sizes} --turns 90,45", "--turns"),
     ("{sizes} --joints sawn", "--joints"),
+    ("{sizes} --joints factory --skirting 100001", "--skirting"),
+    ("{sizes} --joints any --skirting -1", "--skirting"),
   )
   with_tool(() => {
     refused = run_command("closet.json {arguments}")
@@ -421,4 +423,11 @@ const diagonal_plan: Str = embed "../test/joints/diagonal.txt"
 test "pieces on a diagonal grid are turned to get their factory edges" with scenarios {
   room = `{"outline": [[0,0], [400,0], [400,250], [0,250]]}`
   expect_plan(room, "--angle 45 --start 200,0 --turns 90,180,270 --joints factory", diagonal_plan)
+}
+
+const skirting_plan: Str = embed "../test/joints/skirting.txt"
+
+test "a sawn edge may lie at a joint that the skirting hides, and is listed" with scenarios {
+  room = `{"outline": [[0,0], [315,0], [315,603], [315.1,906], [0,906]]}`
+  expect_plan(room, "--joints factory --skirting 12", skirting_plan)
 }

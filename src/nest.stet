@@ -17,15 +17,34 @@ pub fn nest(grid: Grid, layout: Layout, rules: Rules, joints: List<List<Joint>>?
   claim identical(result.grid, grid) and result.layout == layout and result.rules == rules
   claim result.joints == joints
 
-  showing = match joints {
-    some(by_piece) =>
-      by_piece.map(found => found.filter(joint => joint.shows).map(joint => joint.edge))
-    none => List.filled(layout.pieces.size, List<Segment>())
+  cut_tiles = match joints {
+    some(by_piece) => pack_for_joints(grid, layout, rules, by_piece)
+    none => pack(grid, layout, rules, List.filled(layout.pieces.size, List<Segment>()))
   }
 
-  plan = Plan { grid, rules, layout, joints, cut_tiles: pack(grid, layout, rules, showing) }
+  plan = Plan { grid, rules, layout, joints, cut_tiles }
   if not audit.is_sound(plan) { panic("the cutting plan failed its own check") }
   plan
+}
+
+// Hiding a joint changes the order of the pieces and where they fit, which can cost a tile. So this
+// also packs them as if every joint showed.
+fn pack_for_joints(
+  grid: Grid,
+  layout: Layout,
+  rules: Rules,
+  joints: [List<Joint>],
+) -> List<CutTile> {
+  strict = pack(grid, layout, rules, all_edges(joints))
+  if joints.all(found => found.all(joint => joint.shows)) { return strict }
+
+  showing = joints.map(found => found.filter(joint => joint.shows).map(joint => joint.edge))
+  relaxed = pack(grid, layout, rules, showing)
+  if strict.size < relaxed.size { strict } else { relaxed }
+}
+
+fn all_edges(joints: [List<Joint>]) -> List<List<Segment>> {
+  joints.map(found => found.map(joint => joint.edge))
 }
 
 // `showing` lists the edges of each piece that have to be factory edges.

@@ -1,13 +1,18 @@
-import ./geometry { Ring, Shape, point }
+import ./geometry { Ring, Shape, edge, point }
 import ./grid { Cell }
 import ./layout { Piece }
 import ./samples { box_mm, ring_mm }
 
 // Nests the outlines on 300 mm tiles.
-fn plan_for(outlines: [Ring], kerf: Int, turns: List<Turn> = []) -> Plan {
+fn plan_for(
+  outlines: [Ring],
+  kerf: Int,
+  turns: List<Turn> = [],
+  joints: List<List<Joint>>? = none,
+) -> Plan {
   pieces =
     outlines.map(outline => Piece { cell: Cell { column: 0, row: 0 }, shape: Shape { outline } })
-  nest(Grid { width: 300_000, height: 300_000 }, Layout { pieces }, Rules { kerf, turns })
+  nest(Grid { width: 300_000, height: 300_000 }, Layout { pieces }, Rules { kerf, turns }, joints)
 }
 
 test "an offcut is reused only if there's room for the kerf" {
@@ -100,4 +105,28 @@ test "an L's notch is reused although its walls are out of square" (
   ]
   l_shape = ring_mm([(0, 300), (0, 0), (300, 0)]) + notch
   expect plan_for([l_shape, box_mm(0, 0, 230, 230)], kerf).tile_count() == 1
+}
+
+// A joint at the left side of a box.
+fn left_joint(box: Ring, shows: Bool) -> List<Joint> { [Joint { edge: edge(box, 3), shows }] }
+
+fn pieces_by_tile(plan: Plan) -> List<List<Int>> {
+  plan.cut_tiles.map(tile => tile.steps.map(step => step.piece))
+}
+
+test "a piece with an edge that shows goes first, and the plan keeps that if it costs nothing" {
+  (wide, narrow) = (box_mm(0, 0, 150, 300), box_mm(0, 0, 50, 300))
+  joints: List<List<Joint>> = [left_joint(wide, shows: false), left_joint(narrow, shows: true)]
+  expect pieces_by_tile(plan_for([wide, narrow], kerf: 2000, turns: [:half], joints)) == [[1, 0]]
+}
+
+test "hiding a joint never costs a tile" {
+  // If the square went first, the L would need a tile of its own.
+  l_shape = ring_mm([(0, 0), (300, 0), (300, 50), (50, 50), (50, 300), (0, 300)])
+  square = box_mm(0, 0, 200, 200)
+  joints: List<List<Joint>> = [
+    [Joint { edge: edge(l_shape, 0), shows: false }],
+    left_joint(square, shows: true),
+  ]
+  expect pieces_by_tile(plan_for([l_shape, square], kerf: 2000, turns: [:half], joints)) == [[0, 1]]
 }

@@ -1,9 +1,10 @@
 // A cutting plan. It names pieces by their index in the layout.
-import ./geometry { Point, Shape }
+import ./geometry { Point, Segment, Shape }
 import ./grid { Gap, Grid }
 import ./joints { Joint }
 import ./layout { Layout, Run }
 import ./placement { Placement, Turn }
+import ./saw
 
 // `turns` are those that the installer allows besides :straight, which is how whole tiles are laid.
 pub data Rules { kerf: Gap, turns: List<Turn> = [] }
@@ -45,6 +46,18 @@ pub fn Plan.shape_on_tile(self, step: Step) -> Shape {
 pub fn Plan.shape_on_floor(self, step: Step) -> Shape {
   piece = @layout.pieces[step.piece]
   piece.shape.mapped(p => @grid.to_room(piece.cell, p))
+}
+
+// Returns the piece's joint edges that aren't factory edges, measured from the corner of its cell.
+pub fn Plan.sawn_joints(self, step: Step) -> List<Segment> {
+  joints = @joints else return []
+  joints[step.piece]
+    .map(joint => joint.edge)
+    .filter(side => not saw.is_factory_edge(step.placement.edge_on_tile(side), @grid.tile_size()))
+}
+
+pub fn Plan.sawn_joints_on_tile(self, step: Step) -> List<Segment> {
+  @sawn_joints(step).map(side => step.placement.edge_on_tile(side))
 }
 
 pub fn piece_number(index: Int) -> Int { index + 1 }

@@ -48,7 +48,11 @@ fn summary(plan: Plan) -> List<Text> {
     "Cut pieces: {plan.layout.pieces.size} ({plan.reused_count()} from offcuts)",
     "Tile laid: {square_metres(laid).to_fixed(2)} m² of {square_metres(bought).to_fixed(2)} m² bought",
   ]
-  if plan.joints is not none { lines.push("Sawn edges at joints: none") }
+  if plan.joints is not none {
+    sawn = plan.cut_tiles.sum(tile => tile.steps.sum(step => plan.sawn_joints(step).size))
+    lines.push("Sawn edges at joints: " + if sawn == 0 { "none" } else { "{sawn}, all hidden" })
+  }
+
   lines
 }
 
@@ -67,6 +71,9 @@ fn step_lines(plan: Plan, step: Step) -> List<Text> {
   for cut in step.cuts { lines.push("    {cut_text(cut)}") }
   if needs_trimming(shape, step.cuts) { lines.push("    Trim what's left to the mark") }
   for hole in shape.holes { lines.push("    Cut out the hole {points_text(hole)}") }
+  for side in plan.sawn_joints_on_tile(step) {
+    lines.push("    Sawn at a hidden joint {point_text(side.from)} to {point_text(side.to)}")
+  }
 
   cell = plan.layout.pieces[step.piece].cell
   degrees = step.placement.turn.degrees
