@@ -2,8 +2,8 @@
 // measured against the room as it was given, so the grid's angle makes no difference.
 import vectors { vec2 }
 import ./box_tree { BoxTree }
-import ./convex { Spot, spot }
-import ./geometry { Bounds, Point, Segment, edges }
+import ./convex { Spot, nearest_point, spot }
+import ./geometry { Bounds, Point, Ring, Segment, bounds_of, edges, encloses }
 import ./grid { Gap, Grid }
 import ./layout { Layout, Piece }
 import ./room { Room }
@@ -22,12 +22,14 @@ pub fn find(room: Room, grid: Grid, layout: Layout, skirting: Gap) -> List<List<
   surroundings = Surroundings {
     walls: Lines(room.floor.rings().flat_map(ring => straight_walls(ring))),
     skirting,
+    areas: room.covered.map(outline => Area { outline, sides: Lines(edges(outline)) }),
+    area_tree: BoxTree(room.covered.map(outline => bounds_of(outline))),
   }
 
   layout.pieces.map(piece => surroundings.joints_of(piece, grid))
 }
 
-type Surroundings { walls: Lines, skirting: Gap }
+type Surroundings { walls: Lines, skirting: Gap, areas: List<Area>, area_tree: BoxTree }
 
 fn Surroundings.joints_of(self, piece: Piece, grid: Grid) -> List<Joint> {
   var found = List<Joint>()
@@ -39,7 +41,7 @@ fn Surroundings.joints_of(self, piece: Piece, grid: Grid) -> List<Joint> {
     }
 
     if @walls.gaps_along(laid).is_empty() { continue }
-    found.push(Joint { edge, shows: not @is_under_skirting(laid) })
+    found.push(Joint { edge, shows: not @is_under_skirting(laid) and not @is_covered(laid) })
   }
 
   found
@@ -52,6 +54,20 @@ fn Surroundings.is_under_skirting(self, edge: Segment) -> Bool {
     stretch_near(edge, @walls.segments[index], reach) is some(stretch)
       and stretch.start <= 0
       and stretch.end >= length_of(edge)
+  })
+}
+
+fn Surroundings.is_covered(self, edge: Segment) -> Bool {
+  @area_tree.any_near(edge.bounds(), tolerance, index => @areas[index].holds(edge))
+}
+
+data Area { outline: Ring, sides: Lines }
+
+// Where the edge is clear of the area's border, it's all inside or all outside.
+fn Area.holds(self, edge: Segment) -> Bool {
+  @sides.gaps_along(edge).all(gap => {
+    share = (gap.start + gap.end) / 2 / length_of(edge)
+    encloses(@outline, nearest_point(spot(edge.from).mix(spot(edge.to), share)))
   })
 }
 

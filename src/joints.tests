@@ -5,14 +5,21 @@ import ./samples { box_mm, ring, ring_mm }
 import ./units { point_text }
 
 // A room in 300 mm tile, as it lies on the grid.
-data Site { outline: Ring, holes: List<Ring> = [], grout: Int = 3000, skirting: Int = 0 }
+data Site {
+  outline: Ring,
+  holes: List<Ring> = [],
+  grout: Int = 3000,
+  skirting: Int = 0,
+  covered: List<Ring> = [],
+}
 
 // Lists the joint edges that show, where they lie on the grid. The room is turned along with the
 // grid, to several angles, and that may make no difference.
 fn Site.showing(self) -> List<Text> {
   upright = Grid { width: 300_000, height: 300_000, grout: @grout }
   grid = Grid { ..upright, degrees: each(0.0, 30.0, 45.0, -101.7), start: point(7001, -90_002) }
-  room = Room(turned(@outline, grid), @holes.map(hole => turned(hole, grid)))
+  var room = Room(turned(@outline, grid), @holes.map(hole => turned(hole, grid)))
+  for area in @covered { room.cover(turned(area, grid)) }
   layout = lay_out(room, grid)
   var lines = List<Text>()
   for index, joints in find(room, grid, layout, @skirting) {
@@ -96,4 +103,46 @@ test "a column has skirting, which reaches only so far past its corners" {
   site = Site { outline: box_mm(0, -303, 600, 603), holes: [box_mm(306, 4, 400, 296)] }
   expect Site { ..site, skirting: 4900 }.showing().has("(303, 300) to (303, 0)")
   expect not Site { ..site, skirting: 5000 }.showing().has("(303, 300) to (303, 0)")
+}
+
+// The only joint edge here runs from (303, 300) to (303, 0).
+fn is_hidden_by(covered: List<Ring>) -> Bool {
+  Site { outline: box_mm(0, 0, 353, 300), covered }.showing().is_empty()
+}
+
+// The area's border runs along the edge and through both ends, but for a miss on one side.
+fn area_missing_by(miss: Int) -> Ring {
+  (left, bottom, top) = each((miss, 0, 0), (0, miss, 0), (0, 0, miss))
+  (x, low, high) = (303_000 + left, bottom, 300_000 - top)
+  ring([(x, low), (400_000, low), (400_000, high), (x, high)])
+}
+
+test "a covered area hides an edge that's inside it, or on its border to within the tolerance" {
+  expect is_hidden_by([area_missing_by(each(-50_000, 0, 8))])
+}
+
+test "an edge that's past the tolerance shows" { expect not is_hidden_by([area_missing_by(12)]) }
+
+test "an edge that's only partly hidden shows, even if a second area hides the rest" {
+  (lower, upper) = (box_mm(200, -50, 400, 200), box_mm(200, 100, 400, 350))
+  expect not is_hidden_by([lower, upper])
+  expect is_hidden_by([lower, upper, box_mm(200, -50, 400, 350)])
+}
+
+// The area reaches from x = 200 to 400, and has a hollow in its left side.
+fn area_with(hollow: [(Int, Int)]) -> Ring {
+  ring_mm([(200, -50), (400, -50), (400, 350), (200, 350)]) + ring_mm(hollow)
+}
+
+test "an edge shows where it crosses a hollow, although its ends and its middle are covered" {
+  expect not is_hidden_by([area_with([(200, 41), (304, 41), (304, 40), (200, 40)])])
+  expect not is_hidden_by([area_with([(200, 90), (304, 40), (200, 10)])])
+
+  // Here it leaves the area and comes back at two corners, without crossing a side.
+  expect not is_hidden_by([area_with([(303, 90), (350, 50), (303, 10)])])
+}
+
+test "a hollow may touch the edge" {
+  expect is_hidden_by([area_with([(200, 90), (303, 40), (200, 10)])])
+  expect is_hidden_by([area_with([(200, 90), (303, 90), (303, 10), (200, 10)])])
 }

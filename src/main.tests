@@ -431,3 +431,27 @@ test "a sawn edge may lie at a joint that the skirting hides, and is listed" wit
   room = `{"outline": [[0,0], [315,0], [315,603], [315.1,906], [0,906]]}`
   expect_plan(room, "--joints factory --skirting 12", skirting_plan)
 }
+
+const covered_plan: Str = embed "../test/joints/covered.json"
+
+test "a sawn edge may lie in a covered area, and the JSON lists it" with scenarios {
+  room = `{"outline": [[0,0], [353,0], [353,906], [0,906]],`
+    + ` "covered": [[[303,-50], [400,-50], [400,450], [303,450]]]}`
+  expect_plan(room, "--joints factory --format json", covered_plan)
+}
+
+const notch_plan: Str = embed "../test/joints/notch.txt"
+
+test "the plan with nothing covered is given if it needs fewer tiles" with scenarios {
+  room = `{"outline": [[0,0], [453,0], [453,100], [100,100], [100,300], [0,300]],`
+    + ` "covered": [[[0,0], [300,0], [300,300], [0,300]]]}`
+  expect_plan(room, "--turns 180 --joints factory", notch_plan)
+}
+
+const ignored_plan: Str = embed "../test/joints/ignored.txt"
+
+test "with --joints any, skirting and covered areas are ignored" with scenarios {
+  room = `{"outline": [[0,0], [353,0], [353,906], [0,906]],`
+    + ` "covered": [[[303,-50], [400,-50], [400,450], [303,450]]]}`
+  expect_plan(room, "--joints any --skirting 12", ignored_plan)
+}
