@@ -2,7 +2,7 @@
 //
 // In the grid's coordinates, tiles are upright, and the tile in column 0 and row 0 has its lower
 // left corner at the origin.
-import ./geometry { Point, point }
+import ./geometry { Point, Segment, point }
 
 // From 1 mm to 100 m. Smaller tiles would be lost in the tolerance, and with larger ones the
 // arithmetic on offcuts could overflow.
@@ -40,6 +40,10 @@ pub fn Grid.from_room(self, p: Point) -> Point {
 // Returns where a point that's measured from the corner of a cell lies in the room.
 pub fn Grid.to_room(self, cell: Cell, p: Point) -> Point {
   rotated(@corner_of(cell).plus(p), @degrees).plus(@start)
+}
+
+pub fn Grid.edge_in_room(self, cell: Cell, side: Segment) -> Segment {
+  Segment { from: @to_room(cell, side.from), to: @to_room(cell, side.to) }
 }
 
 fn rotated(p: Point, degrees: F64) -> Point {

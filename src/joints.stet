@@ -35,11 +35,7 @@ fn Surroundings.joints_of(self, piece: Piece, grid: Grid) -> List<Joint> {
   var found = List<Joint>()
   for edge in edges(piece.shape.outline) {
     if not edge.follows_border(grid.tile_size(), 0) { continue }
-    laid = Segment {
-      from: grid.to_room(piece.cell, edge.from),
-      to: grid.to_room(piece.cell, edge.to),
-    }
-
+    laid = grid.edge_in_room(piece.cell, edge)
     if @walls.gaps_along(laid).is_empty() { continue }
     found.push(Joint { edge, shows: not @is_under_skirting(laid) and not @is_covered(laid) })
   }

@@ -78,7 +78,7 @@ fn render(site: Room, nested: Plan, format: Format) -> Text {
   match format {
     :text => text_report.render(nested)
     :json => json_report.render(nested)
-    :svg => svg_report.render(nested, site.floor)
+    :svg => svg_report.render(nested, site)
   }
 }
 

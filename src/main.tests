@@ -81,7 +81,7 @@ test "the room and every option reach the plan as they were given" (
   stdout = match format {
     :text => text_report.render(sample.plan())
     :json => json_report.render(sample.plan())
-    :svg => svg_report.render(sample.plan(), sample.room.floor)
+    :svg => svg_report.render(sample.plan(), sample.room)
   }
 
   with_tool(() => {

@@ -60,6 +60,10 @@ pub fn Plan.sawn_joints_on_tile(self, step: Step) -> List<Segment> {
   @sawn_joints(step).map(side => step.placement.edge_on_tile(side))
 }
 
+pub fn Plan.sawn_joints_on_floor(self, step: Step) -> List<Segment> {
+  @sawn_joints(step).map(side => @grid.edge_in_room(@layout.pieces[step.piece].cell, side))
+}
+
 pub fn piece_number(index: Int) -> Int { index + 1 }
 
 pub spec fn last_number(entry: (Int, Run)) -> Int {

@@ -2,6 +2,7 @@ import json
 import ./geometry { encloses }
 import ./grid { Grid }
 import ./jobs { Corners }
+import ./joints
 import ./json_report { PieceEntry, Report, ShapeEntry, TileEntry }
 import ./layout { lay_out }
 import ./model { Job, Polygon, Spot, contains, is_near_border }
@@ -27,7 +28,7 @@ test "the page shows y running up, so that no piece is drawn mirrored" {
 test "each piece is drawn and numbered on the floor, and again on its tile" {
   room = Room(box_mm(0, 0, 390, 390), [])
   grid = Grid { width: 300_000, height: 300_000 }
-  svg = render(nest(grid, lay_out(room, grid), Rules { kerf: 2000 }), room.floor)
+  svg = render(nest(grid, lay_out(room, grid), Rules { kerf: 2000 }), room)
   expect ["1", "2", "3"].all(number => svg.count(">{number}</text>") == 2)
 
   // That's the floor, one whole tile, two cut tiles, and three pieces twice.
@@ -38,7 +39,24 @@ test "a piece that has to be turned says so on its tile" {
   room = Room(box_mm(0, 0, 390, 390), [])
   grid = Grid { width: 300_000, height: 300_000 }
   plan = nest(grid, lay_out(room, grid), Rules { kerf: 2000, turns: [:quarter] })
-  expect render(plan, room.floor).count(">↺90°</text>") == 1
+  expect render(plan, room).count(">↺90°</text>") == 1
+}
+
+test "covered areas and sawn joints are drawn, unless any edge may lie at a joint" {
+  var room = Room(box_mm(0, 0, 353, 906), [])
+  room.cover(box_mm(303, -50, 400, 450))
+  grid = Grid { width: 300_000, height: 300_000, grout: 3000 }
+  (layout, rules) = (lay_out(room, grid), Rules { kerf: 2000 })
+  svg = render(nest(grid, layout, rules, joints.find(room, grid, layout, 0)), room)
+  expect [key, "<polygon", "<line"].map(part => svg.count(part)) == [1, 1, 2]
+
+  // The area is clipped to the floor.
+  expect attribute(between(svg, "<clipPath id=\"floor\">", "</clipPath>"), "d")
+    == attribute(svg, "d")
+  expect between(svg, "<g clip-path=\"url(#floor)\"", "</g>").contains("<polygon")
+
+  plain = nest(grid, layout, rules)
+  expect render(plain, room) == render(plain, Room(room.floor.outline, []))
 }
 
 // The rest of this file reads the drawing back against the JSON plan, which json_report.tests
@@ -174,7 +192,7 @@ fn expect_same_plan(seed: u64, corners: Corners) {
   sample = jobs.sample(seed, corners)
   plan = sample.plan()
   (job, report) = (sample.job(), json.decode<Report>(json_report.render(plan)))
-  svg = render(plan, sample.room.floor)
+  svg = render(plan, sample.room)
   panels = read_panels(svg)
   expect panels.size == 1 + report.cut_tiles.size
   expect_floor_drawn(panels[0], job, report)
