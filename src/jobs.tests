@@ -2,6 +2,7 @@
 import random { Rng }
 import ./geometry { Point, Ring, edge, point }
 import ./grid { Grid }
+import ./joints
 import ./layout { lay_out }
 import ./model { Job, Spot }
 import ./nest { nest }
@@ -22,7 +23,8 @@ pub table Corners | step: Int | jitter: Int | hole_step: Int {
   drilled         | 50_000    | 500         | 5000
 }
 
-pub data Sample { room: Room, grid: Grid, rules: Rules }
+// A sample has a `skirting`, even if it's 0, just if the joints that show need factory edges.
+pub data Sample { room: Room, grid: Grid, rules: Rules, skirting: Int? = none }
 
 pub fn sample(seed: u64, corners: Corners) -> Sample {
   var rng = random.new(seed)
@@ -48,7 +50,24 @@ fn random_rules(seed: u64) -> Rules {
   Rules { kerf: pick(edit rng, [0, 1, 2200, 3000, 50_000]), turns }
 }
 
-pub fn Sample.plan(self) -> Plan { nest(@grid, lay_out(@room, @grid), @rules) }
+// The same job with `--joints factory`, and usually with skirting and covered areas.
+pub fn factory_sample(seed: u64, corners: Corners) -> Sample {
+  var rng = random.new(seed +% 2), found = sample(seed, corners)
+  found.skirting = pick(edit rng, [0, found.grid.grout, corners.step / 4, corners.step])
+  for _ in 0..rng.below(6) {
+    center = corner(edit rng, corners.step, 0, point(0, 0), 6)
+    (steps, count) = (rng.between(2, 10), rng.between(3, 9))
+    area = random_ring(edit rng, corners.step, corners.jitter, center, steps, count)
+    found.room.cover(area) catch _ { continue }
+  }
+
+  found
+}
+
+pub fn Sample.plan(self) -> Plan {
+  layout = lay_out(@room, @grid)
+  nest(@grid, layout, @rules, @skirting.map(reach => joints.find(@room, @grid, layout, reach)))
+}
 
 fn pick<T: Copy>(edit rng: Rng, choices: [T]) -> T { choices[rng.below(choices.size)] }
 
@@ -116,5 +135,7 @@ pub fn Sample.job(self) -> Job {
     grout: F64(@grid.grout) / 1000,
     degrees: @grid.degrees,
     start: spot(@grid.start),
+    skirting: F64(@skirting else 0) / 1000,
+    covered: @room.covered.map(ring => ring.map(p => spot(p))),
   }
 }

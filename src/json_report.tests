@@ -1,6 +1,8 @@
 // Judges what the program prints, as an installer would find it: at the saw, and then on the floor.
+import ./geometry
 import ./jobs { Corners, Sample }
-import ./model { Job, Laid, Polygon, Spot, contains, is_near_border, sides, tolerance }
+import ./model { EdgeKind, Job, Laid, Polygon, Spot, contains, is_near_border, sides, tolerance }
+import ./room { Room }
 
 // The model's own rounding. The kerf gets no more leeway than this.
 const float_error: F64 = 1e-6
@@ -183,9 +185,11 @@ fn expect_sawable(job: Job, tile: TileEntry, kerf: F64) {
   expect shelf.is_empty()
 }
 
+fn report_for(sample: Sample) -> Report { json.decode<Report>(render(sample.plan())) }
+
 fn expect_good_plan(sample: Sample) {
   (job, kerf) = (sample.job(), F64(sample.rules.kerf) / 1000)
-  report = json.decode<Report>(render(sample.plan()))
+  report = report_for(sample)
   expect_right_numbers(report)
   job.expect_exact_cover(laid_out(job, report))
   for tile in report.cut_tiles {
@@ -223,4 +227,110 @@ test "plans are good for blades so thin that a stop's rounding matters" {
     sample.rules.kerf = kerf
     expect_good_plan(sample)
   }
+}
+
+// README.md takes an edge that's this near its tile's own for a factory edge.
+const factory_reach: F64 = 0.0035
+
+fn pieces_of(report: Report) -> List<PieceEntry> { report.cut_tiles.flat_map(tile => tile.pieces) }
+
+// The model judges each edge twice, a rounding error to either side of the tolerance. Where the
+// answers differ, the plan may go by either.
+fn expect_sawn_joints_hidden(job: Job, report: Report) {
+  tile: Polygon = [(0, 0), (job.width, 0), (job.width, job.height), (0, job.height)]
+  (walls, joined_walls) = (job.straight_walls(0), job.straight_walls(2 * last_digit))
+  for piece in pieces_of(report) {
+    cell = (piece.column, piece.row)
+    on_floor = sides(piece.on_floor.outline)
+    var unmatched = (piece.sawn_joints else []).reversed()
+    expect piece.sawn_joints is none or not unmatched.is_empty()
+    for index, (from, to) in sides(piece.on_tile.outline) {
+      if model.are_near_one_side([from, to], sides(tile), factory_reach) { continue }
+
+      (a, b) = on_floor[index]
+      strict = job.kind_of(cell, a, b, walls, tolerance - 2 * last_digit)
+      lenient = job.kind_of(cell, a, b, joined_walls, tolerance + 2 * last_digit)
+      expect lenient != :shows
+      if unmatched.last() is some(listed) and listed == [from, to] {
+        expect strict != :no_joint
+        _ = unmatched.pop()
+      } else {
+        expect lenient == :no_joint
+      }
+    }
+
+    expect unmatched.is_empty()
+  }
+}
+
+// Returns each piece's place and shape on the floor, in the order of their numbers.
+fn places(report: Report) -> List<(Int, Int, ShapeEntry)> {
+  pieces_of(report)
+    .sorted_by(piece => piece.piece)
+    .map(piece => (piece.column, piece.row, piece.on_floor))
+}
+
+// Returns how many tiles the skirting and the covered areas save.
+fn expect_good_factory_plan(sample: Sample) -> Int {
+  expect_good_plan(sample)
+  report = report_for(sample)
+  expect_sawn_joints_hidden(sample.job(), report)
+  expect places(report) == places(report_for(Sample { ..sample, skirting: none }))
+
+  floor = sample.room.floor
+  bare = report_for(Sample { ..sample, room: Room(floor.outline, floor.holes), skirting: 0 })
+  expect report.tile_count <= bare.tile_count
+  bare.tile_count - report.tile_count
+}
+
+test "with --joints factory, the plan is as good, and each sawn joint is hidden and listed" (
+  seed: u64,
+  corners: Corners,
+) {
+  _ = expect_good_factory_plan(jobs.factory_sample(seed, corners))
+}
+
+test "that holds for a run of plans, in some of which hidden joints save tiles" {
+  var saved = 0
+  for seed in 0..30 {
+    for corners in Corners.all {
+      saved += expect_good_factory_plan(jobs.factory_sample(u64(seed), corners))
+    }
+  }
+
+  expect saved > 0
+}
+
+// The plan can't show an edge that was taken to show when it's hidden, since that only wastes tile.
+fn expect_model_agrees(sample: Sample) {
+  (job, plan) = (sample.job(), sample.plan())
+  (walls, joined_walls) = (job.straight_walls(0), job.straight_walls(2 * last_digit))
+  by_piece = plan.joints else panic("the sample asks for factory edges")
+  for index, piece in plan.layout.pieces {
+    for side in geometry.edges(piece.shape.outline) {
+      found: EdgeKind = match by_piece[index].first_where(joint => joint.edge == side) {
+        some(joint) => if joint.shows { :shows } else { :hidden }
+        none => :no_joint
+      }
+
+      cell = (piece.cell.column, piece.cell.row)
+      laid = plan.grid.edge_in_room(piece.cell, side)
+      (a, b) = (jobs.spot(laid.from), jobs.spot(laid.to))
+      strict = job.kind_of(cell, a, b, walls, tolerance - 2 * last_digit)
+      lenient = job.kind_of(cell, a, b, joined_walls, tolerance + 2 * last_digit)
+      expect Int(lenient) <= Int(found) <= Int(strict)
+    }
+  }
+}
+
+test "just the edges that the model says are joints, and just those show" (
+  seed: u64,
+  corners: Corners,
+) {
+  expect_model_agrees(jobs.factory_sample(seed, corners))
+}
+
+test "the model agrees on a run of rooms" {
+  corners = each(Corners.all)
+  for seed in 0..30 { expect_model_agrees(jobs.factory_sample(u64(seed), corners)) }
 }

@@ -130,3 +130,20 @@ test "hiding a joint never costs a tile" {
   ]
   expect pieces_by_tile(plan_for([l_shape, square], kerf: 2000, turns: [:half], joints)) == [[0, 1]]
 }
+
+type Base = Int where 20_000 <= it <= 120_000
+
+test "a factory edge between two slanting cuts is used, however they're rounded" (
+  left: Base,
+  right: Base,
+) {
+  outlines: List<Ring> = [
+    [point(0, 0), point(left, 0), point(0, 300_000)],
+    [point(300_000 - right, 0), point(300_000, 0), point(300_000, 300_000)],
+    box_mm(0, 0, 40, 40),
+  ]
+  var joints = outlines.map(outline => List.filled(1, Joint { edge: edge(outline, 0) }))
+  joints[0].push(Joint { edge: edge(outlines[0], 2) })
+  joints[1].push(Joint { edge: edge(outlines[1], 1) })
+  expect plan_for(outlines, kerf: 2000, joints: joints).tile_count() == 1
+}

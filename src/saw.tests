@@ -128,3 +128,9 @@ test "a notch is passed over if one of its sides is too short to mark" {
   cuts = cut_out(new_tile(point(300_000, 300_000)), outline, 1)
   expect cuts.any(cut => cut.path.size == 3) == (depth == 200)
 }
+
+test "an edge near the tile's own is a factory edge just if no cut is made along it" {
+  gap = each(0..8)
+  outline = ring([(gap, 0), (300_000, 0), (300_000, 300_000), (gap, 300_000)])
+  expect is_factory_edge(edge(outline, 3), point(300_000, 300_000)) == cuts_for(outline).is_empty()
+}
