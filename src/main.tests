@@ -62,7 +62,13 @@ test "sizes are rounded to 0.001 mm before the grid is laid" with scenarios {
 // Writes a sample out as an installer would give it.
 fn room_file(sample: Sample) -> Text {
   rings = sample.job().rings
-  "\{\"outline\": {json.encode(rings[0])}, \"holes\": {json.encode(copy rings[1..])}}"
+  covered = if sample.skirting is none {
+    ""
+  } else {
+    ", \"covered\": {json.encode(sample.job().covered)}"
+  }
+
+  "\{\"outline\": {json.encode(rings[0])}, \"holes\": {json.encode(copy rings[1..])}{covered}}"
 }
 
 fn options_for(sample: Sample) -> Text {
@@ -70,6 +76,7 @@ fn options_for(sample: Sample) -> Text {
   turns = ["0"] + sample.rules.turns.map(turn => "{turn.degrees}")
   "--tile {job.width}x{job.height} --grout {job.grout} --kerf {F64(sample.rules.kerf) / 1000}"
     + " --angle {job.degrees} --start {job.start.0},{job.start.1} --turns {turns.join(",")}"
+    + if sample.skirting is none { "" } else { " --joints factory --skirting {job.skirting}" }
 }
 
 test "the room and every option reach the plan as they were given" (
@@ -77,7 +84,7 @@ test "the room and every option reach the plan as they were given" (
   corners: Corners,
   format: Format,
 ) with scenarios {
-  sample = jobs.sample(seed, corners)
+  sample = each(jobs.sample(seed, corners), jobs.factory_sample(seed, corners))
   stdout = match format {
     :text => text_report.render(sample.plan())
     :json => json_report.render(sample.plan())

@@ -1,7 +1,7 @@
 import json
 import ./geometry { encloses }
 import ./grid { Grid }
-import ./jobs { Corners }
+import ./jobs { Corners, Sample }
 import ./joints
 import ./json_report { PieceEntry, Report, ShapeEntry, TileEntry }
 import ./layout { lay_out }
@@ -69,8 +69,14 @@ const last_digit: F64 = 0.001
 data Outline { rings: List<Polygon>, fill: Text }
 data Caption { at: Spot, text: Text }
 
-// The floor, or one cut tile. Its first outline is the floor's or the tile's own.
-data Panel { title: Text, outlines: List<Outline> = [], captions: List<Caption> = [] }
+// The floor, or one cut tile. Its first outline is the floor's or the tile's own. The marks are its
+// covered areas, and then its sawn joints.
+data Panel {
+  title: Text,
+  outlines: List<Outline> = [],
+  captions: List<Caption> = [],
+  marks: List<Polygon> = [],
+}
 
 fn between(line: Str, before: Str, after: Str) -> Text {
   rest = line.cut_text(before).1 else panic("'{line}' has no '{before}'")
@@ -97,7 +103,14 @@ fn read_panels(svg: Str) -> List<Panel> {
     if line.starts_with("<path") {
       outline = Outline { rings: read_rings(attribute(line, "d")), fill: attribute(line, "fill") }
       panels[panels.size - 1].outlines.push(outline)
-    } else if line.starts_with("<text") {
+    } else if line.starts_with("<polygon") {
+      numbers = numbers_in(attribute(line, "points")).1
+      panels[panels.size - 1].marks.push(numbers.chunks(2).map(pair => (pair[0], pair[1])))
+    } else if line.starts_with("<line") {
+      panels[panels.size - 1].marks.push(
+        ["1", "2"].map(end => (number(line, "x{end}"), number(line, "y{end}")))
+      )
+    } else if line.starts_with("<text") and not line.contains(key) {
       text = between(line, ">", "<")
       if text.starts_with("Tile") {
         panels.push(Panel { title: text })
@@ -119,18 +132,27 @@ fn extent(polygon: [Spot]) -> (Spot, Spot) {
 
 fn Panel.extent(self) -> (Spot, Spot) { extent(@outlines[0].rings[0]) }
 
-// Expects the panel to show just these shapes, at one scale, with y running up.
-fn Panel.expect_shapes(self, shapes: [List<Polygon>]) {
+// Expects the panel to show just these shapes and marks, at one scale, with y running up.
+fn Panel.expect_shapes(self, shapes: [List<Polygon>], marks: [Polygon]) {
   (low, high) = extent(shapes[0][0])
   (top_left, bottom_right) = @extent()
   scale = model.distance(top_left, bottom_right) / model.distance(low, high)
   expect @outlines.map(outline => outline.rings.map(ring => ring.size))
     == shapes.map(rings => rings.map(ring => ring.size))
+  expect @marks.map(mark => mark.size) == marks.map(mark => mark.size)
 
   drawn = @outlines.flat_map(outline => outline.rings.join([]))
   for index, (x, y) in shapes.flat_map(rings => rings.join([])) {
     wanted = (top_left.0 + (x - low.0) * scale, top_left.1 + (high.1 - y) * scale)
     expect model.distance(drawn[index], wanted) <= pixel_rounding + scale * last_digit
+  }
+
+  // A covered area may be far off the floor, where the scale's own rounding counts for more.
+  drawn_marks = @marks.join([])
+  for index, (x, y) in marks.join([]) {
+    wanted = (top_left.0 + (x - low.0) * scale, top_left.1 + (high.1 - y) * scale)
+    spans = max(model.distance(top_left, wanted) / model.distance(top_left, bottom_right), 1)
+    expect model.distance(drawn_marks[index], wanted) <= spans * pixel_rounding + scale * last_digit
   }
 }
 
@@ -146,6 +168,12 @@ fn Panel.expect_numbers(self, pieces: [PieceEntry]) {
 
 fn rings_of(entry: ShapeEntry) -> List<Polygon> { [entry.outline] + entry.holes }
 
+fn sawn_on_floor(piece: PieceEntry) -> List<Polygon> {
+  (piece.sawn_joints else []).map(ends => ends.map(end => {
+    piece.on_floor.outline[piece.on_tile.outline.find(end) else panic("an edge ends at a corner")]
+  }))
+}
+
 fn expect_floor_drawn(panel: Panel, job: Job, report: Report) {
   expect panel.title.starts_with("Tiles needed: {report.tile_count} (")
   var shapes: List<List<Polygon>> = [job.rings]
@@ -156,14 +184,20 @@ fn expect_floor_drawn(panel: Panel, job: Job, report: Report) {
   }
 
   pieces = report.cut_tiles.flat_map(tile => tile.pieces)
-  panel.expect_shapes(shapes + pieces.map(piece => rings_of(piece.on_floor)))
+  panel.expect_shapes(
+    shapes + pieces.map(piece => rings_of(piece.on_floor)),
+    job.covered + pieces.flat_map(piece => sawn_on_floor(piece)),
+  )
   panel.expect_numbers(pieces)
 }
 
 fn expect_tile_drawn(panel: Panel, job: Job, tile: TileEntry) {
   expect panel.title == "Tile {tile.tile}"
   blank: List<Polygon> = [[(0, 0), (job.width, 0), (job.width, job.height), (0, job.height)]]
-  panel.expect_shapes([blank] + tile.pieces.map(piece => rings_of(piece.on_tile)))
+  panel.expect_shapes(
+    [blank] + tile.pieces.map(piece => rings_of(piece.on_tile)),
+    tile.pieces.flat_map(piece => piece.sawn_joints else []),
+  )
   panel.expect_numbers(tile.pieces)
 
   // A turn is written just under its piece's number.
@@ -188,8 +222,7 @@ fn expect_all_visible(panels: [Panel], svg: Str) {
   }
 }
 
-fn expect_same_plan(seed: u64, corners: Corners) {
-  sample = jobs.sample(seed, corners)
+fn expect_same_plan(sample: Sample) {
   plan = sample.plan()
   (job, report) = (sample.job(), json.decode<Report>(json_report.render(plan)))
   svg = render(plan, sample.room)
@@ -204,9 +237,14 @@ fn expect_same_plan(seed: u64, corners: Corners) {
 }
 
 test "the drawing shows just what the JSON plan says" (seed: u64, corners: Corners) {
-  expect_same_plan(seed, corners)
+  expect_same_plan(jobs.sample(seed, corners))
+  expect_same_plan(jobs.factory_sample(seed, corners))
 }
 
 test "that holds for a run of rooms with many holes and turns" {
-  for seed in 0..20 { expect_same_plan(u64(seed), :drilled) }
+  for seed in 0..20 { expect_same_plan(jobs.sample(u64(seed), :drilled)) }
+}
+
+test "that holds for a run of rooms with covered areas and sawn joints" {
+  for seed in 0..20 { expect_same_plan(jobs.factory_sample(u64(seed), :anywhere)) }
 }

@@ -1,6 +1,6 @@
 // Reads the text back, line by line, against the JSON plan, which json_report.tests judges.
 import json
-import ./jobs { Corners }
+import ./jobs { Corners, Sample }
 import ./json_report { CutEntry, PieceEntry, Report, ShapeEntry }
 import ./model { Job, Spot, offset_from_line, sides, signed_area }
 import ./samples { numbers_in }
@@ -74,6 +74,9 @@ fn Reader.expect_piece(edit self, piece: PieceEntry) {
   }
 
   for hole in piece.on_tile.holes { @expect_about("Cut out the hole {listed(hole)}") }
+  for ends in piece.sawn_joints else [] {
+    @expect_about("Sawn at a hidden joint {listed(ends, " to ")}")
+  }
 
   lay = if piece.turn == 0 { "Lay" } else { "Turn {piece.turn}° counterclockwise, and lay" }
   place = "row {piece.row}, column {piece.column}"
@@ -99,12 +102,17 @@ fn Reader.expect_summary(edit self, job: Job, report: Report) {
 }
 
 // Returns the JSON plan that the text was compared with.
-fn expect_same_plan(seed: u64, corners: Corners) -> Report {
-  sample = jobs.sample(seed, corners)
+fn expect_same_plan(sample: Sample) -> Report {
   plan = sample.plan()
   report = json.decode<Report>(json_report.render(plan))
   var reader = Reader(render(plan))
   reader.expect_summary(sample.job(), report)
+  if sample.skirting is not none {
+    sawn = pieces_of(report).sum(piece => piece.sawn_joints?.size else 0)
+    reader.expect_line(
+      "Sawn edges at joints: " + if sawn > 0 { "{sawn}, all hidden" } else { "none" }
+    )
+  }
 
   if not report.cut_tiles.is_empty() {
     reader.expect_line("CUT TILES")
@@ -133,13 +141,14 @@ fn expect_same_plan(seed: u64, corners: Corners) -> Report {
 }
 
 test "the text says just what the JSON plan does" (seed: u64, corners: Corners) {
-  _ = expect_same_plan(seed, corners)
+  _ = expect_same_plan(jobs.sample(seed, corners))
+  _ = expect_same_plan(jobs.factory_sample(seed, corners))
 }
 
 test "that holds for every turn, and for notches, hollows and several holes" {
   var pieces = List<PieceEntry>()
   for seed in 0..40 {
-    pieces.append(pieces_of(expect_same_plan(u64(seed), :drilled)))
+    pieces.append(pieces_of(expect_same_plan(jobs.sample(u64(seed), :drilled))))
   }
 
   expect [0, 90, 180, 270].all(turn => pieces.any(piece => piece.turn == turn))
@@ -148,6 +157,18 @@ test "that holds for every turn, and for notches, hollows and several holes" {
   expect pieces.any(piece => piece.cuts.any(cut => cut.path.size == 3 and cut.offcut_for != none))
   expect pieces.any(piece => has_uncut_hollow(piece))
   expect pieces.any(piece => piece.cuts.any(cut => has_long_stop(cut)))
+}
+
+test "that holds for sawn joints on pieces that are turned, trimmed or drilled" {
+  var pieces = List<PieceEntry>()
+  for seed in 0..40 {
+    pieces.append(pieces_of(expect_same_plan(jobs.factory_sample(u64(seed), :drilled))))
+  }
+
+  pieces.retain(piece => piece.sawn_joints is not none)
+  expect pieces.any(piece => piece.turn != 0)
+  expect pieces.any(piece => has_uncut_hollow(piece))
+  expect pieces.any(piece => not piece.on_tile.holes.is_empty())
 }
 
 // The blade's side is given by a line's direction, so rounding may not take that away.
