@@ -17,6 +17,11 @@ pub fn nest(grid: Grid, layout: Layout, rules: Rules, joints: List<List<Joint>>?
   claim identical(result.grid, grid) and result.layout == layout and result.rules == rules
   claim result.joints == joints
 
+  // Hidden joints never take more tiles than if they all showed.
+  claim if joints is some(by_piece) {
+    result.cut_tiles.size <= pack(grid, layout, rules, all_edges(by_piece)).size
+  }
+
   cut_tiles = match joints {
     some(by_piece) => pack_for_joints(grid, layout, rules, by_piece)
     none => pack(grid, layout, rules, List.filled(layout.pieces.size, List<Segment>()))

@@ -25,6 +25,18 @@ expect_text plan 'Tiles needed: 4444455556 (4444355556 whole, 100000 to cut)'
 "$PROGRAM" largest.json --tile 100000x100000 --grout 0 --kerf 100000 --angle 37 --start 1e7,1e7 > plan
 expect_text plan 'Tile laid: 400000000.00 m²'
 
+# With factory edges, a tile gives two strips if one may be turned. Each wall has an odd number, so
+# the corner comes from an offcut.
+"$PROGRAM" largest.json --tile 600x600 --grout 0 --kerf 0 --start -1e7,-1e7 --turns 180 --joints factory > plan
+expect_text plan 'Tiles needed: 1111122223 (1111088889 whole, 33334 to cut)'
+
+# The largest covered area and skirting hide every joint, so the count is as if there were none.
+corners='[[-1e7, -1e7], [1e7, -1e7], [1e7, 1e7], [-1e7, 1e7]]'
+echo "{\"outline\": $corners, \"covered\": [$corners]}" > covered.json
+"$PROGRAM" covered.json --tile 600x600 --grout 0 --kerf 0 --start -1e7,-1e7 --turns 90 \
+  --joints factory --skirting 100000 > plan
+expect_text plan 'Tiles needed: 1111111112 (1111088889 whole, 22223 to cut)'
+
 # A hall of 100 m by 100 m, with 144 columns of 500 mm by 500 mm.
 awk 'BEGIN {
   printf "{\"outline\": [[0,0], [100000,0], [100000,100000], [0,100000]], \"holes\": ["
