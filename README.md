@@ -33,6 +33,8 @@ Then come the steps for each tile that's cut, such as these, and last the places
 | `--angle DEGREES` | How far the grid is turned counterclockwise about its starting point. The default is 0. |
 | `--start X,Y` | Where the tile in row 0 and column 0 has its lower left corner. The default is `0,0`. |
 | `--turns LIST` | How a piece may be turned between the saw and the floor, in degrees counterclockwise: `180` for a grain, `90,180,270` for plain tile. By default, no piece is turned. |
+| `--joints` | `any`, which is the default, lets a sawn edge lie anywhere. `factory` keeps sawn edges out of the joints that show. |
+| `--skirting MM` | How far the skirting reaches over the floor. The default is 0. |
 | `--format` | `text`, which is the default, `json`, or `svg` for a drawing of the floor and the cut tiles. |
 
 The exit code is 1 for a bad room, 2 for a bad option or an unreadable file, 3 if the plan couldn't be written, 101 if the program caught a mistake of its own, and 102 if it ran out of memory. A closed pipe ends it quietly, with 141.
@@ -45,16 +47,38 @@ A saw takes out an inside corner as a notch, by two cuts. If the corner is sharp
 
 The stop is measured from the corner along each side. It's the kerf divided by the tangent of the notch's angle, rounded up to 0.1 mm. If it's over 1 mm, "Trim what's left to the mark" follows.
 
+### Joints that show
+
+A piece's edge is a *joint edge* if it lies where a whole tile's edge would, unless a wall runs along all of it. A hole's sides are walls too, and `--grout 0` still has joints. A joint edge shows, unless one of these hides it:
+
+- **Skirting,** if both of the edge's ends are within `--skirting` of the same straight wall. Skirting is taken to run along every wall, doorways too.
+- **A covered area** in the room's file, if all of the edge lies in that one area.
+
+An edge at the limit or on the border is hidden, to 0.01 mm. One that's only partly hidden shows, even if a second area hides the rest.
+
+With `--joints factory`, each joint edge that shows lies along a factory edge of its tile, and the allowed turns may be used for that. Pieces with such an edge are cut first. If the plan with no skirting and no covered areas needs fewer tiles, you get that plan. With `--joints any`, both settings are checked, and then ignored.
+
+The summary counts the joint edges that are sawn, and each is listed before its piece is laid, measured on the tile:
+
+    Sawn edges at joints: 2, all hidden
+
+    Sawn at a hidden joint (288, 300) to (288, 0)
+
+The drawing shows those edges in red, on the floor and on the cut tiles, and the covered floor in gray.
+
 ### The room
 
 A room is a JSON file, or `-` for standard input. All lengths are in millimetres. Seen from above, x runs right and y runs up.
 
     {
       "outline": [[0, 0], [3200, 0], [3200, 2400], [0, 2400]],
-      "holes": [[[2050, 650], [2350, 650], [2350, 950], [2050, 950]]]
+      "holes": [[[2050, 650], [2350, 650], [2350, 950], [2050, 950]]],
+      "covered": [[[0, 0], [1700, 0], [1700, 700], [0, 700]]]
     }
 
-Corners may go either way round, and `holes` is optional. Walls have to stay 0.05 mm apart except where they share a corner, so draw a column that touches a wall as part of the outline. Coordinates go up to 10 km either way, and a tile's sides from 1 mm to 100 m.
+Corners may go either way round, and `holes` and `covered` are optional. Walls have to stay 0.05 mm apart except where they share a corner, so draw a column that touches a wall as part of the outline. Coordinates go up to 10 km either way, and a tile's sides from 1 mm to 100 m.
+
+`covered` lists the outlines of tiled floor that ends up under units or a bath. They may have inside corners, and may overlap walls, holes and each other. Otherwise each has to be as sound as the room's outline.
 
 ### The JSON plan
 
@@ -66,6 +90,7 @@ It has `tile_count`, `cut_tiles` and `whole_tiles`. Each of the `whole_tiles` is
 | `from_offcut_of` | The piece whose offcut it uses. It's left out for a new tile. |
 | `cuts` | Each has a `path`, with the blade on its right, and `offcut_for` if a later piece needs what falls away. A path with three points is a notch, with its true corner in the middle. A sharp one has `stop_short`, which is how far before the corner both of its cuts end. |
 | `on_tile` | Its `outline` and `holes`, from the tile's lower left corner. |
+| `sawn_joints` | With `--joints factory`, both ends of each joint edge that's not on a factory edge, in the outline's order and direction, on the tile. It's left out if there are none. |
 | `turn` | The degrees to turn it counterclockwise, besides the grid's angle. |
 | `row`, `column`, `on_floor` | Where it goes: its cell, and the same corners in the room's coordinates. |
 
@@ -78,6 +103,8 @@ With those lengths, a piece's edges are within 0.01 mm of their true places. JSO
 The packing is approximate, so a cleverer plan may save a few tiles. The largest pieces go first, each onto the smallest offcut that takes it. Offcuts come from straight cuts across the stock, and from at most one notch in each piece. Any other hollow gets a straight cut across its mouth, and is then trimmed. What's trimmed, or comes out of a hole, is waste. A snap cutter can't stop at a corner, so with `--kerf 0` every hollow is done that way.
 
 A hall of 200 m by 200 m with 432 round columns, in 300 mm tile, takes about 0.2 seconds. Where unused offcuts pile up and no two are alike, the time grows with the square of the cut pieces: a wedge of 2 km with 11,500 of them takes 5 seconds. The SVG draws every tile, so for that hall it's over 50 MB.
+
+With `--joints factory`, skirting and a hundred covered areas, the hall takes under a second at most angles. More offcuts go unused, so they pile up sooner: a wedge of 2 km by 1 m takes 3 seconds, where `--joints any` takes 0.1.
 
 No job is refused for its size, so one that's large enough can run out of memory:
 - Text or JSON takes about 1 KB for each cut piece. That's under 20 MB for the hall, and 300 MB for the largest room, 20 km square, in 300 mm tile that's square to the walls.
@@ -96,6 +123,7 @@ The proofs are about the plan in whole micrometres, in runs that finish. Turning
 - With no kerf, each of the cuts that are worked out for a piece is one straight line, and never a notch.
 - The offcuts from cutting out one piece all lie within the stock that it was cut from, and are at least a kerf apart from each other. That each is used once, and that the plan names the right one for a piece, is only tested.
 - The whole tiles' numbers follow the cut tiles' without a gap or a repeat, and the last is the count.
+- With `--joints factory`, the plan has no more tiles than packing the same pieces with all of their joint edges showing. That this is the plan for no skirting and no covered areas is only tested.
 - A plan is only printed if it passed both checks below, for the room and the options that were read.
 
 **Checked on every run,** in exact arithmetic, before anything is printed. If a check fails, the program stops with an error. That a good plan passes is only tested.
@@ -104,6 +132,7 @@ The cutting plan is audited, and it's proved that in any plan that passes:
 - Every piece is cut exactly once, and its outline lies on its tile.
 - The outlines of any two pieces of a tile are a full kerf apart, all along their edges.
 - No piece is turned in a way that `--turns` doesn't allow.
+- With `--joints factory`, each joint edge that was found to show lies along an edge of its tile, under 0.004 mm from it. Finding the joint edges and which of them show is only tested, and so is that none of the piece's cuts runs along such an edge.
 
 The audit also checks that no piece lies inside another, and that pieces don't overlap when there's no kerf. That part of it is only tested.
 
@@ -112,7 +141,8 @@ The layout is checked to cover the floor exactly, apart from grout, down to the 
 **Only tested,** on random rooms:
 - The JSON plan is judged by a separate model. Its pieces and whole tiles cover the room as it was given, to 0.01 mm, and its count, positions and turns are right.
 - A model saw follows that plan, and stops where it says. The cuts can be made in the order given, they free each piece and each offcut that's kept, and the blade runs through no piece. With no kerf, every cut goes right across its stock. Trimming a hollow and cutting out a hole aren't modeled.
+- With `--joints factory`, a separate model says which edges are joints and which show. The plan lists just the sawn ones, they're all hidden, and the pieces and their places are the same as with `--joints any`.
 - The text and the drawing are read back, and show the same plan as the JSON. Each cut in the text shows which way to saw.
 - The room and each option mean the same to the command as to those tests.
 
-That offcuts are reused where they can be, and that bad rooms and options are refused, is tested by examples.
+That offcuts are reused where they can be, that pieces with an edge that shows go first, and that bad rooms and options are refused, is tested by examples.
