@@ -15,7 +15,7 @@ import ./options { Degrees, Position, TileSize, Turns, Width }
 import ./plan { Plan, Rules }
 import ./room { Room }
 import ./svg_report
-import ./text_report
+import ./text_report { Order }
 
 type Format = text | json | svg
 type JointEdges = any | factory
@@ -42,6 +42,8 @@ data Options {
   skirting: Width = Width { length: 0 },
   // how to print the plan
   format: Format = :text,
+  // whether the text goes tile by tile, or row by row
+  order: Order = :tile,
 }
 
 Options is cli.Cli {
@@ -54,7 +56,8 @@ Options is cli.Cli {
   turns as "--turns LIST",
   joints as "--joints",
   skirting as "--skirting MM",
-  format as "--format"
+  format as "--format",
+  order as "--order"
 }
 
 fn Options.grid(self) -> Grid {
@@ -74,9 +77,9 @@ fn Options.joints_in(self, site: Room, laid: Layout) -> List<List<Joint>>? {
   }
 }
 
-fn render(site: Room, nested: Plan, format: Format) -> Text {
+fn render(site: Room, nested: Plan, format: Format, order: Order) -> Text {
   match format {
-    :text => text_report.render(nested)
+    :text => text_report.render(nested, order)
     :json => json_report.render(nested)
     :svg => svg_report.render(nested, site)
   }
@@ -88,11 +91,11 @@ fn report_error(exit_code: u8, message: Str) -> u8 {
 
 fn main() -> u8 {
   // A plan is only printed if it passed both checks, for the room and the options that were read.
-  claim before render(site, nested, _) {
+  claim before render(site, nested, _, _) {
     audit.is_sound(nested) and cover.is_exact(site, nested.grid, nested.layout)
   }
 
-  claim before render(site, nested, _) {
+  claim before render(site, nested, _, _) {
     any room.parse(_) returned parsed { parsed == site }
       and any cli.read<Options>(_, _, _, _, _) returned given {
         identical(nested.grid, given.grid())
@@ -119,7 +122,7 @@ fn main() -> u8 {
   rules = Rules { kerf: given.kerf.length, turns: given.turns.allowed }
   laid = layout.lay_out(site, given.grid())
   nested = nest.nest(given.grid(), laid, rules, given.joints_in(site, laid))
-  io.with_stdout(add => add(render(site, nested, given.format))) catch e {
+  io.with_stdout(add => add(render(site, nested, given.format, given.order))) catch e {
     return report_error(3, "the plan is incomplete: {e}")
   }
 

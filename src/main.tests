@@ -83,17 +83,18 @@ test "the room and every option reach the plan as they were given" (
   seed: u64,
   corners: Corners,
   format: Format,
+  order: Order,
 ) with scenarios {
   sample = each(jobs.sample(seed, corners), jobs.factory_sample(seed, corners))
   stdout = match format {
-    :text => text_report.render(sample.plan())
+    :text => text_report.render(sample.plan(), order)
     :json => json_report.render(sample.plan())
     :svg => svg_report.render(sample.plan(), sample.room)
   }
 
+  arguments = "- {options_for(sample)} --format {format.name} --order {order.name}"
   with_tool(() => {
-    expect run_command("- {options_for(sample)} --format {format.name}", input: room_file(sample))
-      == CommandResult { stdout }
+    expect run_command(arguments, input: room_file(sample)) == CommandResult { stdout }
   })
 }
 
@@ -113,6 +114,7 @@ test "a bad option is refused by name" with scenarios {
     ("{sizes} --joints sawn", "--joints"),
     ("{sizes} --joints factory --skirting 100001", "--skirting"),
     ("{sizes} --joints any --skirting -1", "--skirting"),
+    ("{sizes} --order size", "--order"),
   )
   with_tool(() => {
     refused = run_command("closet.json {arguments}")
@@ -461,4 +463,69 @@ test "with --joints any, skirting and covered areas are ignored" with scenarios 
   room = `{"outline": [[0,0], [353,0], [353,906], [0,906]],`
     + ` "covered": [[[303,-50], [400,-50], [400,450], [303,450]]]}`
   expect_plan(room, "--joints any --skirting 12", ignored_plan)
+}
+
+const turned_rows_plan: Str = embed "../test/order/turned_rows.txt"
+
+test "--order floor lists the pieces row by row, and names their tiles" with scenarios {
+  room = `{"outline": [[0,0], [353,0], [353,906], [0,906]]}`
+  expect_plan(room, "--turns 180 --joints factory --order floor", turned_rows_plan)
+}
+
+const both_ends_plan: Str = embed "../test/order/both_ends.txt"
+
+test "a row's pieces share one heading, which may be negative" with scenarios {
+  room = `{"outline": [[0,0], [583,0], [583,603], [0,603]]}`
+  expect_plan(room, "--start 180,303 --order floor", both_ends_plan)
+}
+
+const skipped_row_plan: Str = embed "../test/order/skipped_row.txt"
+
+test "a row with no cut pieces has no heading, and tiles keep their numbers" with scenarios {
+  room = `{"outline": [[0,0],[503,0],[503,300],[300,300],[300,606],[383,606],[383,906],[0,906]],`
+    + ` "holes": [[[100,700],[160,700],[160,760],[100,760]]]}`
+  expect_plan(room, "--order floor", skipped_row_plan)
+}
+
+const also_marked_plan: Str = embed "../test/order/also_marked.txt"
+
+test "a new tile's other pieces are all marked with its first" with scenarios {
+  room = `{"outline": [[0,0], [315,0], [315,906], [0,906]]}`
+  expect_plan(room, "--joints factory --skirting 12 --order floor", also_marked_plan)
+}
+
+const all_whole_plan: Str = embed "../test/order/all_whole.txt"
+
+test "with no cut pieces, --order floor has no section for them" with scenarios {
+  room = `{"outline": [[0,0], [603,0], [603,300], [0,300]]}`
+  expect_plan(room, "--order floor", all_whole_plan)
+}
+
+const unchanged_plan: Str = embed "../test/order/unchanged.json"
+
+test "--order floor leaves the JSON as it is" with scenarios {
+  room = `{"outline": [[0,0], [353,0], [353,603], [0,603]]}`
+  expect_plan(room, "--format json --order floor", unchanged_plan)
+}
+
+const by_tile_plan: Str = embed "../test/order/by_tile.txt"
+
+test "--order tile goes tile by tile" with scenarios {
+  room = `{"outline": [[0,0], [353,0], [353,603], [0,603]]}`
+  expect_plan(room, "--order tile", by_tile_plan)
+}
+
+const cut_early_plan: Str = embed "../test/order/cut_early.txt"
+
+test "a piece is cut early if an earlier row needs its offcut" with scenarios {
+  room = `{"outline": [[0,0], [100,0], [100,301], [177,301], [177,603], [0,603]]}`
+  expect_plan(room, "--order floor", cut_early_plan)
+}
+
+test "--help gives --order and its choices" with scenarios {
+  with_tool(() => {
+    expect run_command("--help").stdout
+      .lines()
+      .any(line => line.contains("--order") and line.contains("tile, floor"))
+  })
 }

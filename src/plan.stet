@@ -33,6 +33,20 @@ pub fn Plan.tile_count(self) -> Int { @layout.whole_count() + @cut_tiles.size }
 
 pub fn Plan.reused_count(self) -> Int { @layout.pieces.size - @cut_tiles.size }
 
+// A step, and the index of its tile.
+pub data TileStep { tile: Int, step: read Step }
+
+// Each piece is cut once, so its step is at its own index.
+pub fn Plan.steps_by_piece(self) -> List<TileStep> {
+  var steps = List<TileStep>()
+  for index, tile in @cut_tiles {
+    for step in tile.steps { steps.push(TileStep { tile: index, step }) }
+  }
+
+  steps.sort_by_int(found => found.step.piece)
+  steps
+}
+
 pub fn Plan.shape_on_tile(self, step: Step) -> Shape {
   spec needed = @layout.pieces[step.piece].shape
 

@@ -1,4 +1,5 @@
 // The plan in words, for the installer at the saw.
+import ./floor_order
 import ./geometry { Point, Shape, bounds_of, convex_hull, twice_area }
 import ./plan { Plan, SawCut, Step, piece_number }
 import ./units { length_text, millimetres, point_text, square_metres }
@@ -12,12 +13,18 @@ const how_to_read = """
 // What a stop of up to 1 mm leaves in a notch's corner is too little to call for a trim.
 const longest_untrimmed_stop = 1000
 
-pub fn render(plan: Plan) -> Text {
+// How the cut pieces are listed: tile by tile, or row by row.
+pub table Order | heading: Str {
+  tile          | "CUT TILES"
+  floor         | "CUT PIECES"
+}
+
+pub fn render(plan: Plan, order: Order) -> Text {
   var lines = summary(plan)
-  if not plan.cut_tiles.is_empty() { lines.append(["", "CUT TILES", how_to_read]) }
-  for index, tile in plan.cut_tiles {
-    lines.append(["", "Tile {index + 1}"])
-    for step in tile.steps { lines.append(step_lines(plan, step)) }
+  if not plan.cut_tiles.is_empty() { lines.append(["", order.heading, how_to_read]) }
+  match order {
+    :tile => add_by_tile(edit lines, plan)
+    :floor => add_by_row(edit lines, plan)
   }
 
   if not plan.layout.runs.is_empty() { lines.append(["", "WHOLE TILES"]) }
@@ -56,18 +63,68 @@ fn summary(plan: Plan) -> List<Text> {
   lines
 }
 
-fn step_lines(plan: Plan, step: Step) -> List<Text> {
-  shape = plan.shape_on_tile(step)
-  size = bounds_of(shape.outline).size()
-  stock = match step.source {
-    some(piece) => "the offcut kept for it from piece {piece_number(piece)}"
-    none => "the new tile"
+fn add_by_tile(edit lines: List<Text>, plan: Plan) {
+  for index, tile in plan.cut_tiles {
+    lines.append(["", "Tile {index + 1}"])
+    for step in tile.steps {
+      stock = match step.source {
+        some(piece) => "the offcut kept for it from piece {piece_number(piece)}"
+        none => "the new tile"
+      }
+
+      lines.append(step_lines(plan, step, stock))
+    }
+  }
+}
+
+fn add_by_row(edit lines: List<Text>, plan: Plan) {
+  by_piece = plan.steps_by_piece()
+  var reached = 0, row: Int? = none
+  for task in floor_order.schedule(by_piece.map(found => found.step.source)) {
+    // A piece that's cut early goes under the row that's being laid, and not its own.
+    cell = plan.layout.pieces[reached].cell
+    if row != cell.row { lines.append(["", "Row {cell.row}"]) }
+    row = cell.row
+
+    (found, number) = (by_piece[task.piece], piece_number(task.piece))
+    match task.action {
+      :cut_and_lay => {}
+      :cut_early =>
+        lines.push("  Cut piece {number} early, for its offcut, and lay it when you reach it")
+      :lay =>
+        lines.push("  Fetch piece {number}, which is already cut. {lay_text(plan, found.step)}")
+    }
+
+    if task.action.cuts {
+      lines.append(lines_naming_tile(plan, found.tile, found.step))
+    }
+
+    if task.action.lays { reached += 1 }
+  }
+}
+
+fn lines_naming_tile(plan: Plan, tile: Int, step: Step) -> List<Text> {
+  if step.source is some(piece) {
+    stock = "the offcut of tile {tile + 1} kept for it from piece {piece_number(piece)}"
+    return step_lines(plan, step, stock)
   }
 
+  others = plan.cut_tiles[tile].steps.filter(other => other.piece != step.piece)
+  step_lines(plan, step, "new tile {tile + 1}", others.sorted_by(other => other.piece))
+}
+
+fn step_lines(plan: Plan, step: Step, stock: Str, also_marked: [Step] = []) -> List<Text> {
+  shape = plan.shape_on_tile(step)
+  size = bounds_of(shape.outline).size()
   var lines: List<Text> = [
     "  Piece {piece_number(step.piece)}, {size_text(size.x)} x {size_text(size.y)}, from {stock}",
     "    Mark {points_text(shape.outline)}",
   ]
+  for other in also_marked {
+    corners = points_text(plan.shape_on_tile(other).outline)
+    lines.push("    Also mark piece {piece_number(other.piece)} at {corners}")
+  }
+
   for cut in step.cuts { lines.push("    {cut_text(cut)}") }
   if needs_trimming(shape, step.cuts) { lines.push("    Trim what's left to the mark") }
   for hole in shape.holes { lines.push("    Cut out the hole {points_text(hole)}") }
@@ -75,12 +132,16 @@ fn step_lines(plan: Plan, step: Step) -> List<Text> {
     lines.push("    Sawn at a hidden joint {point_text(side.from)} to {point_text(side.to)}")
   }
 
+  lines.push("    {lay_text(plan, step)}")
+  lines
+}
+
+fn lay_text(plan: Plan, step: Step) -> Text {
   cell = plan.layout.pieces[step.piece].cell
   degrees = step.placement.turn.degrees
   verb = if degrees == 0 { "Lay" } else { "Turn {degrees}° counterclockwise, and lay" }
   on_floor = points_text(plan.shape_on_floor(step).outline)
-  lines.push("    {verb} in row {cell.row}, column {cell.column}, at {on_floor}")
-  lines
+  "{verb} in row {cell.row}, column {cell.column}, at {on_floor}"
 }
 
 fn cut_text(cut: SawCut) -> Text {

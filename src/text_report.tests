@@ -105,7 +105,7 @@ fn Reader.expect_summary(edit self, job: Job, report: Report) {
 fn expect_same_plan(sample: Sample) -> Report {
   plan = sample.plan()
   report = json.decode<Report>(json_report.render(plan))
-  var reader = Reader(render(plan))
+  var reader = Reader(render(plan, :tile))
   reader.expect_summary(sample.job(), report)
   if sample.skirting is not none {
     sawn = pieces_of(report).sum(piece => piece.sawn_joints?.size else 0)
@@ -175,7 +175,7 @@ test "that holds for sawn joints on pieces that are turned, trimmed or drilled" 
 fn expect_clear_directions(seed: u64, corners: Corners) {
   plan = jobs.sample(seed, corners).plan()
   cuts = pieces_of(json.decode<Report>(json_report.render(plan))).flat_map(piece => piece.cuts)
-  text = render(plan)
+  text = render(plan, :tile)
   lines = text.lines().filter(line => line.contains("Saw (") or line.contains("Notch ("))
   expect lines.size == cuts.size
   for index, cut in cuts {

@@ -1,0 +1,33 @@
+Tiles needed: 5 (3 whole, 2 to cut)
+Cut pieces: 3 (1 from offcuts)
+Tile laid: 0.32 m² of 0.45 m² bought
+Sawn edges at joints: none
+
+CUT PIECES
+Lengths are in mm. Hold each tile face up, with its pattern the way that a whole tile is laid, and
+mark all of its pieces from its lower left corner before you cut. As you go from the start of a
+line to its end, keep the blade on the right of it.
+
+Row 0
+  Piece 1, 50 x 300, from new tile 1
+    Mark (50, 300) (0, 300) (0, 0) (50, 0)
+    Also mark piece 2 at (250, 0) (300, 0) (300, 300) (250, 300)
+    Saw (50, 0) to (50, 300), and keep the offcut for piece 2
+    Lay in row 0, column 1, at (353, 300) (303, 300) (303, 0) (353, 0)
+
+Row 1
+  Piece 2, 50 x 300, from the offcut of tile 1 kept for it from piece 1
+    Mark (250, 0) (300, 0) (300, 300) (250, 300)
+    Saw (250, 300) to (250, 0)
+    Turn 180° counterclockwise, and lay in row 1, column 1, at (353, 603) (303, 603) (303, 303) (353, 303)
+
+Row 2
+  Piece 3, 50 x 300, from new tile 2
+    Mark (50, 300) (0, 300) (0, 0) (50, 0)
+    Saw (50, 0) to (50, 300)
+    Lay in row 2, column 1, at (353, 906) (303, 906) (303, 606) (353, 606)
+
+WHOLE TILES
+Tile 3: row 0, column 0
+Tile 4: row 1, column 0
+Tile 5: row 2, column 0
