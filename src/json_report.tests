@@ -3,6 +3,7 @@ import ./geometry
 import ./jobs { Corners, Sample }
 import ./model { EdgeKind, Job, Laid, Polygon, Spot, contains, is_near_border, sides, tolerance }
 import ./room { Room }
+import ./text_report
 
 // The model's own rounding. The kerf gets no more leeway than this.
 const float_error: F64 = 1e-6
@@ -227,6 +228,20 @@ test "plans are good for blades so thin that a stop's rounding matters" {
     sample.rules.kerf = kerf
     expect_good_plan(sample)
   }
+}
+
+// Gives the model saw each tile's pieces in the order that the text has them.
+fn expect_sawable_by_row(sample: Sample) {
+  text = text_report.render(sample.plan(), :floor)
+  listed = text.lines().filter_map(line => (try line.strip_prefix("  Piece ")).cut(',').0.to_int())
+  for tile in report_for(sample).cut_tiles {
+    pieces = tile.pieces.sorted_by(piece => listed.find(piece.piece) else panic("it isn't listed"))
+    expect_sawable(sample.job(), TileEntry { ..tile, pieces }, F64(sample.rules.kerf) / 1000)
+  }
+}
+
+test "any plan can be sawn as --order floor lists it" (seed: u64, corners: Corners) {
+  expect_sawable_by_row(each(jobs.sample(seed, corners), jobs.factory_sample(seed, corners)))
 }
 
 // README.md takes an edge that's this near its tile's own for a factory edge.

@@ -56,12 +56,15 @@ fn has_uncut_hollow(piece: PieceEntry) -> Bool {
 
 fn has_long_stop(cut: CutEntry) -> Bool { cut.stop_short is some(length) and length > 1 }
 
-fn Reader.expect_piece(edit self, piece: PieceEntry) {
+fn Reader.expect_piece(edit self, piece: PieceEntry, stock: Str, also_marked: [PieceEntry] = []) {
   outline = piece.on_tile.outline
   size = "{span(outline.map(p => p.0))} x {span(outline.map(p => p.1))}"
-  stock = piece.from_offcut_of.map(source => "the offcut kept for it from piece {source}")
-  @expect_about("Piece {piece.piece}, {size}, from {stock else "the new tile"}")
+  @expect_about("Piece {piece.piece}, {size}, from {stock}")
   @expect_about("Mark {listed(outline)}")
+  for other in also_marked {
+    @expect_about("Also mark piece {other.piece} at {listed(other.on_tile.outline)}")
+  }
+
   for cut in piece.cuts {
     verb = if cut.path.size == 3 { "Notch" } else { "Saw" }
     keep = cut.offcut_for.map(next => ", and keep the offcut for piece {next}")
@@ -78,9 +81,68 @@ fn Reader.expect_piece(edit self, piece: PieceEntry) {
     @expect_about("Sawn at a hidden joint {listed(ends, " to ")}")
   }
 
+  @expect_about(how_to_lay(piece))
+}
+
+fn how_to_lay(piece: PieceEntry) -> Text {
   lay = if piece.turn == 0 { "Lay" } else { "Turn {piece.turn}° counterclockwise, and lay" }
   place = "row {piece.row}, column {piece.column}"
-  @expect_about("{lay} in {place}, at {listed(piece.on_floor.outline)}")
+  "{lay} in {place}, at {listed(piece.on_floor.outline)}"
+}
+
+fn Reader.expect_tiles(edit self, report: Report) {
+  for tile in report.cut_tiles {
+    @expect_line("Tile {tile.tile}")
+    for piece in tile.pieces {
+      stock = piece.from_offcut_of.map(source => "the offcut kept for it from piece {source}")
+      @expect_piece(piece, stock else "the new tile")
+    }
+  }
+}
+
+fn Reader.expect_rows(edit self, report: Report) {
+  pieces = pieces_of(report).sorted_by(piece => piece.piece)
+  expect pieces.map(piece => (piece.row, piece.column)).is_sorted()
+
+  var sawn = Set<Int>()
+  for row in pieces.chunks_by(piece => piece.row) {
+    @expect_line("Row {row[0].row}")
+    for piece in row {
+      if sawn.has(piece.piece) {
+        @expect_about("Fetch piece {piece.piece}, which is already cut. {how_to_lay(piece)}")
+      } else {
+        @expect_with_sources(report, piece.piece, edit sawn, is_early: false)
+      }
+    }
+  }
+}
+
+// Expects whichever pieces have still to be cut to free this one's offcut, and then the piece.
+fn Reader.expect_with_sources(
+  edit self,
+  report: Report,
+  number: Int,
+  edit sawn: Set<Int>,
+  is_early: Bool,
+) {
+  tile = report.cut_tiles.first_where(entry => entry.pieces.any(other => other.piece == number))
+    else panic("no such piece")
+  piece = tile.pieces.first_where(other => other.piece == number) else panic("no such piece")
+  if piece.from_offcut_of is some(source) and not sawn.has(source) {
+    @expect_with_sources(report, source, edit sawn, is_early: true)
+  }
+
+  if is_early {
+    @expect_line("Cut piece {number} early, for its offcut, and lay it when you reach it")
+  }
+
+  if piece.from_offcut_of is some(source) {
+    @expect_piece(piece, "the offcut of tile {tile.tile} kept for it from piece {source}")
+  } else {
+    @expect_piece(piece, "new tile {tile.tile}", tile.pieces[1..].sorted_by(other => other.piece))
+  }
+
+  sawn.add(number)
 }
 
 fn pieces_of(report: Report) -> List<PieceEntry> { report.cut_tiles.flat_map(tile => tile.pieces) }
@@ -101,11 +163,16 @@ fn Reader.expect_summary(edit self, job: Job, report: Report) {
   @expect_about("Tile laid: {laid.to_fixed(6)} m² of {bought.to_fixed(6)} m² bought", area_rounding)
 }
 
-// Returns the JSON plan that the text was compared with.
+// Returns the JSON plan that the text was compared with, in both orders.
 fn expect_same_plan(sample: Sample) -> Report {
   plan = sample.plan()
   report = json.decode<Report>(json_report.render(plan))
-  var reader = Reader(render(plan, :tile))
+  for order in Order.all { expect_text(render(plan, order), order, sample, report) }
+  report
+}
+
+fn expect_text(text: Str, order: Order, sample: Sample, report: Report) {
+  var reader = Reader(text)
   reader.expect_summary(sample.job(), report)
   if sample.skirting is not none {
     sawn = pieces_of(report).sum(piece => piece.sawn_joints?.size else 0)
@@ -115,13 +182,13 @@ fn expect_same_plan(sample: Sample) -> Report {
   }
 
   if not report.cut_tiles.is_empty() {
-    reader.expect_line("CUT TILES")
+    reader.expect_line(if order is :tile { "CUT TILES" } else { "CUT PIECES" })
     for line in how_to_read.lines() { reader.expect_line(line) }
   }
 
-  for tile in report.cut_tiles {
-    reader.expect_line("Tile {tile.tile}")
-    for piece in tile.pieces { reader.expect_piece(piece) }
+  match order {
+    :tile => reader.expect_tiles(report)
+    :floor => reader.expect_rows(report)
   }
 
   if not report.whole_tiles.is_empty() { reader.expect_line("WHOLE TILES") }
@@ -137,7 +204,6 @@ fn expect_same_plan(sample: Sample) -> Report {
   }
 
   expect reader.lines.is_empty()
-  report
 }
 
 test "the text says just what the JSON plan does" (seed: u64, corners: Corners) {
@@ -169,6 +235,17 @@ test "that holds for sawn joints on pieces that are turned, trimmed or drilled" 
   expect pieces.any(piece => piece.turn != 0)
   expect pieces.any(piece => has_uncut_hollow(piece))
   expect pieces.any(piece => not piece.on_tile.holes.is_empty())
+}
+
+test "that holds for pieces that are cut early, even from an offcut and turned" {
+  var pieces = List<PieceEntry>()
+  for seed in 0..20 {
+    pieces.append(pieces_of(expect_same_plan(jobs.sample(u64(seed), :anywhere))))
+  }
+
+  pieces.retain(piece => piece.cuts.any(cut => cut.offcut_for is some(next) and next < piece.piece))
+  expect pieces.any(piece => piece.from_offcut_of is some(source) and source > piece.piece)
+  expect pieces.any(piece => piece.turn != 0)
 }
 
 // The blade's side is given by a line's direction, so rounding may not take that away.
