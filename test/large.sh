@@ -15,6 +15,12 @@ echo '{"outline": [[-1e7, -1e7], [1e7, -1e7], [1e7, 1e7], [-1e7, 1e7]]}' > large
 "$PROGRAM" largest.json --tile 600x600 --grout 0 --kerf 0 --start -1e7,-1e7 --turns 90 > plan
 expect_text plan 'Tiles needed: 1111111112 (1111088889 whole, 22223 to cut)'
 
+# Row by row, it has the same count, and each of those pieces is cut once.
+"$PROGRAM" largest.json --tile 600x600 --grout 0 --kerf 0 --start -1e7,-1e7 --turns 90 --order floor > plan
+expect_text plan 'Tiles needed: 1111111112 (1111088889 whole, 22223 to cut)'
+listed=$(grep -c '^  Piece ' plan)
+[ "$listed" = 66667 ] || { echo "expected 66667 pieces, but got $listed"; exit 1; }
+
 # Here 66,666 strips of 160 mm take a tile each, and leave offcuts that are no use to the 66,666
 # level strips of 100 mm. Those go two to a tile, and the corner takes one more.
 echo '{"outline": [[-1e7, -1e7], [9999960, -1e7], [9999960, 9999900], [-1e7, 9999900]]}' > strips.json

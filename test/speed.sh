@@ -47,4 +47,9 @@ done
 "$PROGRAM" round_columns.json --tile 97x97 --grout 3 --kerf 2 --turns 180 --joints factory --skirting 12 > plan &&
   grep -q 'joints: [0-9]*, all hidden' plan ||
   { echo "round_columns.json with --joints factory didn't finish"; code=1; }
+
+# Nor may --order floor search all of the tiles for each piece.
+"$PROGRAM" round_columns.json --tile 97x97 --grout 3 --kerf 2 --turns 180 --order floor > plan &&
+  grep -q '^  Fetch piece ' plan ||
+  { echo "round_columns.json with --order floor didn't finish"; code=1; }
 exit $code
