@@ -36,8 +36,30 @@ Then come the steps for each tile that's cut, such as these, and last the places
 | `--joints` | `any`, which is the default, lets a sawn edge lie anywhere. `factory` keeps sawn edges out of the joints that show. |
 | `--skirting MM` | How far the skirting reaches over the floor. The default is 0. |
 | `--format` | `text`, which is the default, `json`, or `svg` for a drawing of the floor and the cut tiles. |
+| `--order` | `tile`, which is the default, lists the cut pieces tile by tile. `floor` lists them row by row. Only the text changes. |
 
 The exit code is 1 for a bad room, 2 for a bad option or an unreadable file, 3 if the plan couldn't be written, 101 if the program caught a mistake of its own, and 102 if it ran out of memory. A closed pipe ends it quietly, with 141.
+
+### Row by row
+
+With `--order floor`, the pieces come in the order of their numbers, under a heading for each row. The count, and each piece's tile, cuts and place, stay the same. A piece names its tile, and one from a new tile lists that tile's other pieces to mark.
+
+There's one exception to the order. An offcut doesn't exist until the piece that leaves it is cut. So if a piece needs the offcut of a later one, that one is cut early, just ahead of it, and fetched when you reach it. That's 14 of the bathroom's 64 pieces.
+
+    Row 0
+      Cut piece 2 early, for its offcut, and lay it when you reach it
+      Piece 2, 177 x 300, from new tile 1
+        Mark (177, 300) (0, 300) (0, 0) (177, 0)
+        Also mark piece 1 at (279, 300) (179, 300) (179, 0) (279, 0)
+        Saw (177, 0) to (177, 300), and keep the offcut for piece 1
+        Lay in row 1, column 0, at (177, 603) (0, 603) (0, 303) (177, 303)
+      Piece 1, 100 x 300, from the offcut of tile 1 kept for it from piece 2
+        Mark (279, 300) (179, 300) (179, 0) (279, 0)
+        Saw (279, 0) to (279, 300)
+        Lay in row 0, column 0, at (100, 300) (0, 300) (0, 0) (100, 0)
+
+    Row 1
+      Fetch piece 2, which is already cut. Lay in row 1, column 0, at (177, 603) (0, 603) (0, 303) (177, 303)
 
 ### Notches
 
@@ -102,12 +124,12 @@ With those lengths, a piece's edges are within 0.01 mm of their true places. JSO
 
 The packing is approximate, so a cleverer plan may save a few tiles. The largest pieces go first, each onto the smallest offcut that takes it. Offcuts come from straight cuts across the stock, and from at most one notch in each piece. Any other hollow gets a straight cut across its mouth, and is then trimmed. What's trimmed, or comes out of a hole, is waste. A snap cutter can't stop at a corner, so with `--kerf 0` every hollow is done that way.
 
-A hall of 200 m by 200 m with 432 round columns, in 300 mm tile, takes about 0.2 seconds. Where unused offcuts pile up and no two are alike, the time grows with the square of the cut pieces: a wedge of 2 km with 11,500 of them takes 5 seconds. The SVG draws every tile, so for that hall it's over 50 MB.
+A hall of 200 m by 200 m with 432 round columns, in 300 mm tile, takes about 0.2 seconds, in either order. Where unused offcuts pile up and no two are alike, the time grows with the square of the cut pieces: a wedge of 2 km with 11,500 of them takes 5 seconds. The SVG draws every tile, so for that hall it's over 50 MB.
 
 With `--joints factory`, skirting and a hundred covered areas, the hall takes under a second at most angles. More offcuts go unused, so they pile up sooner: a wedge of 2 km by 1 m takes 3 seconds, where `--joints any` takes 0.1.
 
 No job is refused for its size, so one that's large enough can run out of memory:
-- Text or JSON takes about 1 KB for each cut piece. That's under 20 MB for the hall, and 300 MB for the largest room, 20 km square, in 300 mm tile that's square to the walls.
+- Text or JSON takes about 1 KB for each cut piece. That's under 20 MB for the hall, and 300 MB for the largest room, 20 km square, in 300 mm tile that's square to the walls. With `--order floor`, that room's text takes 340 MB.
 - The SVG also takes about 400 bytes for every tile. That's 180 MB for the hall, and 630 MB for a floor that's 400 m square.
 - A piece with very many corners takes more: 30 MB for a round one with 1,000, and about 750 MB with 5,000.
 
@@ -124,6 +146,7 @@ The proofs are about the plan in whole micrometres, in runs that finish. Turning
 - The offcuts from cutting out one piece all lie within the stock that it was cut from, and are at least a kerf apart from each other. That each is used once, and that the plan names the right one for a piece, is only tested.
 - The whole tiles' numbers follow the cut tiles' without a gap or a repeat, and the last is the count.
 - With `--joints factory`, the plan has no more tiles than packing the same pieces with all of their joint edges showing. That this is the plan for no skirting and no covered areas is only tested.
+- In the order of work for `--order floor`, each piece is cut once, after the piece whose offcut it uses, and before it's laid. The pieces are laid in the order of their numbers. If none needs a later one's offcut, none is cut early. Looking up each piece's source in the plan is only tested, and so are that the text follows this order and that no piece is cut sooner than it's needed.
 - A plan is only printed if it passed both checks below, for the room and the options that were read.
 
 **Checked on every run,** in exact arithmetic, before anything is printed. If a check fails, the program stops with an error. That a good plan passes is only tested.
@@ -140,9 +163,9 @@ The layout is checked to cover the floor exactly, apart from grout, down to the 
 
 **Only tested,** on random rooms:
 - The JSON plan is judged by a separate model. Its pieces and whole tiles cover the room as it was given, to 0.01 mm, and its count, positions and turns are right.
-- A model saw follows that plan, and stops where it says. The cuts can be made in the order given, they free each piece and each offcut that's kept, and the blade runs through no piece. With no kerf, every cut goes right across its stock. Trimming a hollow and cutting out a hole aren't modeled.
+- A model saw follows that plan, and stops where it says. The cuts can be made in the order given, and in that of `--order floor`. They free each piece and each offcut that's kept, and the blade runs through no piece. With no kerf, every cut goes right across its stock. Trimming a hollow and cutting out a hole aren't modeled.
 - With `--joints factory`, a separate model says which edges are joints and which show. The plan lists just the sawn ones, they're all hidden, and the pieces and their places are the same as with `--joints any`.
-- The text and the drawing are read back, and show the same plan as the JSON. Each cut in the text shows which way to saw.
+- The text, in both orders, and the drawing are read back, and show the same plan as the JSON. Each cut in the text shows which way to saw.
 - The room and each option mean the same to the command as to those tests.
 
 That offcuts are reused where they can be, that pieces with an edge that shows go first, and that bad rooms and options are refused, is tested by examples.
