@@ -135,31 +135,44 @@ No job is refused for its size, so one that's large enough can run out of memory
 
 ## What's proved, checked and tested
 
-The proofs are about the plan in whole micrometres, in runs that finish. Turning it into text, JSON or a drawing is only tested, and so is the grid's rotation.
+The proofs are about the program's own figures, in whole micrometres, in runs that finish. Turning those into text, JSON or a drawing is only tested, and so is the grid's rotation.
 
-**Proved:**
-- The shape that's marked on a tile is the piece's own, holes and all, never flipped or stretched. Turning it by the plan's degrees lines it up with its cell.
-- When a place is found for a piece on an offcut, all of its corners are on that offcut, and its turn is one of those that the search was given.
-- No part of a piece's outline is on the waste side of any of its own cuts, and each cut's offcut is a full kerf from all that's on the piece's side. This is about a cut's exact line. That a straight cut's printed path follows that line, and in the same direction, is only tested.
-- If a notch's cuts end at their stop, the blade's full width stays on the waste side of both, so it doesn't enter the piece at the corner. Where a notch has no stop, it enters by less than 0.004 mm. That the plan prints this stop, that it's no longer than the rule gives, and that the two cuts meet and free the offcut, is only tested.
-- With no kerf, each of the cuts that are worked out for a piece is one straight line, and never a notch.
-- The offcuts from cutting out one piece all lie within the stock that it was cut from, and are at least a kerf apart from each other. That each is used once, and that the plan names the right one for a piece, is only tested.
+**Proved of the plan:**
+- The shape that's marked on a tile is the piece's own, holes and all, never flipped or stretched. Turning it by the plan's degrees lines it up with its place in the grid.
 - The whole tiles' numbers follow the cut tiles' without a gap or a repeat, and the last is the count.
-- With `--joints factory`, the plan has no more tiles than packing the same pieces with all of their joint edges showing. That this is the plan for no skirting and no covered areas is only tested.
-- In the order of work for `--order floor`, each piece is cut once, after the piece whose offcut it uses, and before it's laid. The pieces are laid in the order of their numbers. If none needs a later one's offcut, none is cut early. Looking up each piece's source in the plan is only tested, and so are that the text follows this order and that no piece is cut sooner than it's needed.
+- With `--joints factory`, hidden joints never cost a tile: you need no more than if every joint edge showed. That the count is no higher than in a run with no skirting and no covered areas is only tested.
 - A plan is only printed if it passed both checks below, for the room and the options that were read.
 
-**Checked on every run,** in exact arithmetic, before anything is printed. If a check fails, the program stops with an error. That a good plan passes is only tested.
+**Proved of cutting one piece** from a tile or an offcut:
+- A place that's found for the piece has all of its corners on that tile or offcut.
+- No cut's line runs through the piece, and the kerf comes out of the waste.
+- At a notch's corner, the blade's full width stays out of the piece if you stop where the plan says. Where a notch has no stop, it enters by less than 0.004 mm.
+- With no kerf, every cut is straight, and there's no notch.
+- The offcuts all come from that tile or offcut, and are at least a kerf apart from each other.
 
-The cutting plan is audited, and it's proved that in any plan that passes:
+Putting those cuts together into a plan is only tested, and neither check below looks at cuts or offcuts. So it's only tested that:
+- The plan gives those same cuts, in the right direction, and with stops that are no longer than needed.
+- The cuts free the piece and its offcuts, and the blade stays out of the tile's other pieces.
+- Each offcut is used once, and the plan names the right one for each piece.
+
+**Proved of the order of work** for `--order floor`, given which offcut each piece uses:
+- Each piece is cut once, after its offcut exists, and before it's laid.
+- The pieces are laid in the order of their numbers.
+- If no piece needs a later one's offcut, none is cut early.
+
+Looking up those offcuts in the plan is only tested, and so is that no piece is cut sooner than it's needed. It isn't proved that the numbers run from left to right, and where a wall or a hole splits one tile, they may not (see REVIEWS.md).
+
+**Checked on every run,** in exact arithmetic, before anything is printed. There are two checks, and if either fails, the program stops with an error. That a good plan passes is only tested.
+
+The first check is of where the pieces lie on their tiles. It's proved that in any plan that passes:
 - Every piece is cut exactly once, and its outline lies on its tile.
-- The outlines of any two pieces of a tile are a full kerf apart, all along their edges.
+- The outlines of any two pieces of a tile are at least a kerf apart, all along their edges.
 - No piece is turned in a way that `--turns` doesn't allow.
-- With `--joints factory`, each joint edge that was found to show lies along an edge of its tile, under 0.004 mm from it. Finding the joint edges and which of them show is only tested, and so is that none of the piece's cuts runs along such an edge.
+- With `--joints factory`, each joint edge that was found to show is under 0.004 mm from an edge of its tile. Finding the joint edges and which of them show is only tested, and so is that no cut runs along such an edge.
 
-The audit also checks that no piece lies inside another, and that pieces don't overlap when there's no kerf. That part of it is only tested.
+It also checks that no piece lies inside another, and that pieces don't overlap when there's no kerf. That part of it is only tested.
 
-The layout is checked to cover the floor exactly, apart from grout, down to the smallest crumb. The floor is first turned onto the grid and rounded to micrometres, and a corner within 0.002 mm of a tile's edge is moved onto it. It's proved that in a layout that passes, no piece's outline leaves its cell's tile. The rest of this check is only tested.
+The second check is that the pieces and whole tiles cover the floor exactly, apart from grout. For this, the floor is rounded to micrometres on the grid, and a corner within 0.002 mm of a tile's edge is moved onto it. It's proved that in a plan that passes, no piece reaches into the grout or a neighboring tile's place. That the floor has no gap or overlap rests on the rest of this check, which is only tested.
 
 **Only tested,** on random rooms:
 - The JSON plan is judged by a separate model. Its pieces and whole tiles cover the room as it was given, to 0.01 mm, and its count, positions and turns are right.
