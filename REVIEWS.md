@@ -1,5 +1,43 @@
 # Reviews
 
+## 2027-01-07, at 6730ca7
+
+One bug, a small one, in the drawing. I found no wrong cut or place, no count that would leave you short, and no panic. The program hasn't changed since the review below, so its bug and its questions still stand.
+
+### Bug: the drawing prints the numbers of narrow pieces on top of each other
+
+    echo '{"outline":[[0,0],[3040,0],[3040,4845],[0,4845]]}' |
+      tmp/main - --tile 300x300 --grout 3 --kerf 2 --format svg
+
+This is a plain rectangle with 16 strips of 10 mm along one wall, all from tile 1.
+
+**The right answer:** each strip's number can be read on the drawing of tile 1, if only by zooming in. SPEC.md asks for a plan "showing which tile every piece comes from", and the strips are all one color, so only the numbers tell them apart.
+
+**What it did:** it printed all 16 numbers on one line, 5.7 pixels apart, in an 11-pixel font. A number with two digits is about 12 pixels wide, so 10 to 16 make one smear, at any zoom.
+
+    <text x="73.49" y="887.00" dy="0.35em" font-size="11.00" text-anchor="middle">10</text>
+    <text x="79.17" y="887.00" dy="0.35em" font-size="11.00" text-anchor="middle">11</text>
+
+README.md's bathroom does it too, on tile 30, with those options and `--start=-290,-10 --turns 90,180,270`. Going by a usual digit's width, some numbers overlapped in about 600 of 4,000 ordinary rooms. The text and the JSON aren't affected.
+
+### For the owner to decide
+
+The first three use `--tile 300x300 --grout 3 --kerf 2`.
+
+- **"All hidden" counts on skirting where there may be none.** README.md says that skirting runs along every wall, doorways and holes too, and a room can't say otherwise. Take a floor with a flush hatch, `{"outline":[[0,0],[1209,0],[1209,1512],[0,1512]],"holes":[[[313,303],[603,303],[603,1209],[313,1209]]]}`, and `--joints factory --skirting 12`. It prints `Sawn edges at joints: 2, all hidden`, but both edges are beside the hatch, in plain view. A drain or a doorway is the same. Should a room be able to mark a wall as bare?
+- **Strips that nobody can cut go into the order, with no warning,** as NOTES.md says. With `--joints factory`, a room of 3030 by 2421 needs 80 tiles. At 3030.1 or 3031 it needs 88, and each extra tile gives one strip, such as `Piece 1, 0.1 x 300`. Should the summary warn of such pieces?
+- **An exact fit can be lost when the room is drawn at an angle.** A room of 452 by 3633 has twelve strips of 149 mm, which go two to a tile, for 18 tiles. Turn the room and the grid together, as with `{"outline":[[0,0],[429.878,139.676],[-692.781,3594.864],[-1122.659,3455.188]]}` and `--angle 18`, and it needs 21. That happened at 7 of the whole degrees from 1 to 89. It errs on the safe side, and README.md calls the packing approximate. Is that close enough?
+- **A slower case of the last review's question about `--joints factory`.** The corridor `[[0,0],[500000,-16],[500000,2976],[0,3000]]`, with `--tile 100x100 --grout 2 --kerf 2 --turns 90,180,270 --skirting 12`, took 29 seconds, and 0.1 with `--joints any`.
+
+### What I tried
+
+- **The drawing as a picture,** for four jobs. I had no SVG viewer, so I drew them with a script of my own, which left out letters and the clipping of covered areas.
+- **4,000 ordinary rooms, changing one thing at a time.** They were rectangles and Ls, with splayed corners, partitions, walls out of square, pipes and columns. Listing the corners backward, or moving the room and the grid 9 km, never changed the count. Turning both changed it in 38 rooms, by up to 5 tiles. More turns, a thinner blade or `--joints any` cost one more tile in 14 cases, which approximate packing allows.
+- **Missed offcuts,** in the same rooms with `--joints any`, by rebuilding every leftover from the JSON's cuts. No new tile was begun for a piece that fitted an unused offcut of an earlier tile's first piece. In 15 rooms, a later offcut would have saved a tile.
+- **`Trim what's left to the mark`,** on those rooms' 150,000 pieces. It was there whenever the cuts left over 5 mm² to remove.
+- **250 large or finely drawn jobs:** round rooms in slabs, oval pools in mosaic, halls with columns out of line, and long corridors. All finished, none in over 40 seconds.
+- **Odd input:** options before the room, odd file names, decimal commas, units after a number, UTF-16, the same room twice in one file, an outline traced twice, a hole around the room, and corners with a height. Each was planned, or refused with a clear message.
+
 ## 2027-01-06, at 52f1792
 
 One bug, a small one. I found no wrong count, cut or place, and no panic.
