@@ -494,6 +494,31 @@ test "a new tile's other pieces are all marked with its first" with scenarios {
   expect_plan(room, "--joints factory --skirting 12 --order floor", also_marked_plan)
 }
 
+const marked_hole_plan: Str = embed "../test/order/marked_hole.txt"
+
+test "a later piece's hole is marked with the tile's first piece" with scenarios {
+  room = `{"outline": [[-173,0], [120,0], [120,300], [-173,300]],`
+    + ` "holes": [[[40,130], [80,130], [80,170], [40,170]]]}`
+  expect_plan(room, "--order floor", marked_hole_plan)
+}
+
+const marked_holes_plan: Str = embed "../test/order/marked_holes.txt"
+
+test "each hole is marked straight after its piece, in the order that it's cut out" with scenarios {
+  room = `{"outline": [[0,0], [90,0], [90,906], [0,906]], "holes": [`
+    + `[[30,400], [60,400], [60,430], [30,430]], [[30,500], [60,500], [60,530], [30,530]],`
+    + ` [[30,100], [60,100], [60,130], [30,130]]]}`
+  expect_plan(room, "--order floor", marked_holes_plan)
+}
+
+const marked_hole_early_plan: Str = embed "../test/order/marked_hole_early.txt"
+
+test "a hole is marked with a first piece that's cut early" with scenarios {
+  room = `{"outline": [[-123,0], [170,0], [170,300], [-123,300]],`
+    + ` "holes": [[[-80,130], [-40,130], [-40,170], [-80,170]]]}`
+  expect_plan(room, "--order floor", marked_hole_early_plan)
+}
+
 const all_whole_plan: Str = embed "../test/order/all_whole.txt"
 
 test "with no cut pieces, --order floor has no section for them" with scenarios {
