@@ -248,6 +248,30 @@ test "that holds for pieces that are cut early, even from an offcut and turned" 
   expect pieces.any(piece => piece.turn != 0)
 }
 
+// Marks are measured from the tile's corner, which may leave with the first piece that's laid. So
+// every outline and hole has to come between taking the new tile and the next piece to lay.
+fn expect_marked_in_time(sample: Sample) {
+  plan = sample.plan()
+  text = render(plan, :floor)
+  for index, tile in plan.cut_tiles {
+    rest = text.cut_text("from new tile {index + 1}\n").1 else panic("each tile is begun")
+    while_whole = rest.cut_text("ay in row ").0
+    for step in tile.steps {
+      for ring in plan.shape_on_tile(step).rings() {
+        expect while_whole.contains(" {points_text(ring)}\n")
+      }
+    }
+  }
+}
+
+test "by row, all of a tile's marks come before any of it is laid" (seed: u64, corners: Corners) {
+  expect_marked_in_time(each(jobs.sample(seed, corners), jobs.factory_sample(seed, corners)))
+}
+
+test "that holds for a run of rooms with many holes" {
+  for seed in 0..40 { expect_marked_in_time(jobs.sample(u64(seed), :drilled)) }
+}
+
 // The blade's side is given by a line's direction, so rounding may not take that away.
 fn expect_clear_directions(seed: u64, corners: Corners) {
   plan = jobs.sample(seed, corners).plan()
