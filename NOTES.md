@@ -1,8 +1,5 @@
 # Notes
 
-## Open questions
-- With `--order floor`, may a piece be cut ahead of its number? The ticket asks for the pieces in the order of their numbers, by the same cuts. But a piece often comes from the offcut of a later one, as piece 1 does from piece 40 in README.md's bathroom. That offcut wouldn't exist yet, and sawing in to it could ruin the later piece, against rules 6 and 8. So in just those cases, the later piece is cut early. The other way is to pack in floor order, which would break rules 12 and 13.
-
 ## Rules that must always hold
 1. My pieces cover the floor exactly, apart from grout, even where a corner or a hole splits a tile into several.
 2. Every piece is cut once, and lies wholly on the tile that the plan names.
@@ -17,6 +14,7 @@
 11. A factory edge is never had by flipping a piece, by a turn that I didn't allow, or by skimping the kerf.
 12. The order never changes how many tiles I need.
 13. In either order, each piece comes from the same tile, by the same cuts, and goes to the same place.
+14. With `--order floor`, everything that I mark on a tile, holes too, is given before that tile's first piece is laid.
 
 ## Other rules
 - With `--order floor`, a piece is cut early only if a lower-numbered piece needs its offcut, directly or through other offcuts. All of its lines then come just ahead of the first such piece, under that piece's row heading. Its own place in its own row has one line that says to fetch it and how to lay it.

@@ -42,7 +42,10 @@ The exit code is 1 for a bad room, 2 for a bad option or an unreadable file, 3 i
 
 ### Row by row
 
-With `--order floor`, the pieces come in the order of their numbers, under a heading for each row. The count, and each piece's tile, cuts and place, stay the same. A piece names its tile, and one from a new tile lists that tile's other pieces to mark.
+With `--order floor`, the pieces come in the order of their numbers, under a heading for each row. The count, and each piece's tile, cuts and place, stay the same. A piece names its tile, and one from a new tile lists that tile's other pieces to mark, each followed by its holes:
+
+    Also mark piece 2 at (292, 300) (172, 300) (172, 0) (292, 0)
+    Also mark a hole in piece 2 at (252, 170) (252, 130) (212, 130) (212, 170)
 
 There's one exception to the order. An offcut doesn't exist until the piece that leaves it is cut. So if a piece needs the offcut of a later one, that one is cut early, just ahead of it, and fetched when you reach it. That's 14 of the bathroom's 64 pieces.
 
@@ -178,7 +181,7 @@ The second check is that the pieces and whole tiles cover the floor exactly, apa
 - The JSON plan is judged by a separate model. Its pieces and whole tiles cover the room as it was given, to 0.01 mm, and its count, positions and turns are right.
 - A model saw follows that plan, and stops where it says. The cuts can be made in the order given, and in that of `--order floor`. They free each piece and each offcut that's kept, and the blade runs through no piece. With no kerf, every cut goes right across its stock. Trimming a hollow and cutting out a hole aren't modeled.
 - With `--joints factory`, a separate model says which edges are joints and which show. The plan lists just the sawn ones, they're all hidden, and the pieces and their places are the same as with `--joints any`.
-- The text, in both orders, and the drawing are read back, and show the same plan as the JSON. Each cut in the text shows which way to saw.
+- The text, in both orders, and the drawing are read back, and show the same plan as the JSON. Each cut in the text shows which way to saw. With `--order floor`, all of a tile's outlines and holes are given before any of its pieces is laid.
 - The room and each option mean the same to the command as to those tests.
 
 That offcuts are reused where they can be, that pieces with an edge that shows go first, and that bad rooms and options are refused, is tested by examples.

@@ -121,8 +121,11 @@ fn step_lines(plan: Plan, step: Step, stock: Str, also_marked: [Step] = []) -> L
     "    Mark {points_text(shape.outline)}",
   ]
   for other in also_marked {
-    corners = points_text(plan.shape_on_tile(other).outline)
-    lines.push("    Also mark piece {piece_number(other.piece)} at {corners}")
+    (number, marked) = (piece_number(other.piece), plan.shape_on_tile(other))
+    lines.push("    Also mark piece {number} at {points_text(marked.outline)}")
+    for hole in marked.holes {
+      lines.push("    Also mark a hole in piece {number} at {points_text(hole)}")
+    }
   }
 
   for cut in step.cuts { lines.push("    {cut_text(cut)}") }

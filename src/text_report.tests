@@ -63,6 +63,9 @@ fn Reader.expect_piece(edit self, piece: PieceEntry, stock: Str, also_marked: [P
   @expect_about("Mark {listed(outline)}")
   for other in also_marked {
     @expect_about("Also mark piece {other.piece} at {listed(other.on_tile.outline)}")
+    for hole in other.on_tile.holes {
+      @expect_about("Also mark a hole in piece {other.piece} at {listed(hole)}")
+    }
   }
 
   for cut in piece.cuts {
