@@ -441,6 +441,22 @@ test "a sawn edge may lie at a joint that the skirting hides, and is listed" wit
   expect_plan(room, "--joints factory --skirting 12", skirting_plan)
 }
 
+const hatch_plan: Str = embed "../test/joints/hatch.txt"
+
+test "the joints beside a hatch show, so they get factory edges" with scenarios {
+  room = `{"outline": [[0,0], [1209,0], [1209,1512], [0,1512]],`
+    + ` "holes": [[[313,303], [603,303], [603,1209], [313,1209]]]}`
+  expect_plan(room, "--joints factory --skirting 12", hatch_plan)
+}
+
+const hatch_and_wall_plan: Str = embed "../test/joints/hatch_and_wall.txt"
+
+test "skirting hides a strip's joint along the outline, but not beside a hatch" with scenarios {
+  room = `{"outline": [[0,0], [1222,0], [1222,906], [0,906]],`
+    + ` "holes": [[[313,303], [603,303], [603,603], [313,603]]]}`
+  expect_plan(room, "--joints factory --skirting 12", hatch_and_wall_plan)
+}
+
 const covered_plan: Str = embed "../test/joints/covered.json"
 
 test "a sawn edge may lie in a covered area, and the JSON lists it" with scenarios {
