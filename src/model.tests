@@ -209,18 +209,22 @@ fn lies_within(a: Spot, b: Spot, area: Polygon, lines: [(Spot, Spot)], reach: F6
     or (lies_within(a, middle, area, lines, reach) and lies_within(middle, b, area, lines, reach))
 }
 
+// Skirting runs along the outline only, never round a hole.
+pub data Walls { all: List<(Spot, Spot)>, skirted: List<(Spot, Spot)> }
+
 // Returns the walls, and each longer one that they make up, with corners under `wobble` from it.
-pub fn Job.straight_walls(self, wobble: F64) -> List<(Spot, Spot)> {
+pub fn Job.straight_walls(self, wobble: F64) -> Walls {
+  by_ring = @rings.map(ring => straight_walls_of(ring, wobble))
+  Walls { all: by_ring.join([]), skirted: by_ring[0] }
+}
+
+fn straight_walls_of(ring: Polygon, wobble: F64) -> List<(Spot, Spot)> {
+  around = ring + ring
   var walls = List<(Spot, Spot)>()
-  for ring in @rings {
-    around = ring + ring
-    for first in 0..ring.size {
-      for last in first + 1..first + ring.size {
-        (a, b) = (around[first], around[last])
-        if around[first + 1..last].all(p => distance_to_side(p, a, b) < wobble) {
-          walls.push((a, b))
-        }
-      }
+  for first in 0..ring.size {
+    for last in first + 1..first + ring.size {
+      (a, b) = (around[first], around[last])
+      if around[first + 1..last].all(p => distance_to_side(p, a, b) < wobble) { walls.push((a, b)) }
     }
   }
 
@@ -236,12 +240,12 @@ pub fn Job.kind_of(
   cell: (Int, Int),
   a: Spot,
   b: Spot,
-  walls: [(Spot, Spot)],
+  walls: Walls,
   leeway: F64,
 ) -> EdgeKind {
   if not are_near_one_side([a, b], sides(@tile_at(cell)), tolerance) { return :no_joint }
-  if lies_within(a, b, [], walls, leeway) { return :no_joint }
-  if are_near_one_side([a, b], walls, @skirting + leeway) { return :hidden }
+  if lies_within(a, b, [], walls.all, leeway) { return :no_joint }
+  if are_near_one_side([a, b], walls.skirted, @skirting + leeway) { return :hidden }
   if @covered.any(area => lies_within(a, b, area, sides(area), leeway)) { :hidden } else { :shows }
 }
 
