@@ -15,6 +15,7 @@
 12. The order never changes how many tiles I need.
 13. In either order, each piece comes from the same tile, by the same cuts, and goes to the same place.
 14. With `--order floor`, everything that I mark on a tile, holes too, is given before that tile's first piece is laid.
+15. Skirting never hides a joint for being near a hole.
 
 ## Other rules
 - With `--order floor`, a piece is cut early only if a lower-numbered piece needs its offcut, directly or through other offcuts. All of its lines then come just ahead of the first such piece, under that piece's row heading. Its own place in its own row has one line that says to fetch it and how to lay it.

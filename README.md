@@ -34,7 +34,7 @@ Then come the steps for each tile that's cut, such as these, and last the places
 | `--start X,Y` | Where the tile in row 0 and column 0 has its lower left corner. The default is `0,0`. |
 | `--turns LIST` | How a piece may be turned between the saw and the floor, in degrees counterclockwise: `180` for a grain, `90,180,270` for plain tile. By default, no piece is turned. |
 | `--joints` | `any`, which is the default, lets a sawn edge lie anywhere. `factory` keeps sawn edges out of the joints that show. |
-| `--skirting MM` | How far the skirting reaches over the floor. The default is 0. |
+| `--skirting MM` | How far the skirting reaches over the floor, from the room's outline. The default is 0. |
 | `--format` | `text`, which is the default, `json`, or `svg` for a drawing of the floor and the cut tiles. |
 | `--order` | `tile`, which is the default, lists the cut pieces tile by tile. `floor` lists them row by row. Only the text changes. |
 
@@ -76,7 +76,7 @@ The stop is measured from the corner along each side. It's the kerf divided by t
 
 A piece's edge is a *joint edge* if it lies where a whole tile's edge would, unless a wall runs along all of it. A hole's sides are walls too, and `--grout 0` still has joints. A joint edge shows, unless one of these hides it:
 
-- **Skirting,** if both of the edge's ends are within `--skirting` of the same straight wall. Skirting is taken to run along every wall, doorways too.
+- **Skirting,** if both of the edge's ends are within `--skirting` of the same straight wall of the outline. Skirting runs along the outline only, never round a hole, so if a column has skirting, draw that as a covered area. All of the outline counts as skirted, doorways too, so a sawn joint in a doorway may show.
 - **A covered area** in the room's file, if all of the edge lies in that one area.
 
 An edge at the limit or on the border is hidden, to 0.01 mm. One that's only partly hidden shows, even if a second area hides the rest.

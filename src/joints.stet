@@ -21,6 +21,7 @@ pub data Joint { edge: Segment, shows: Bool = true }
 pub fn find(room: Room, grid: Grid, layout: Layout, skirting: Gap) -> List<List<Joint>> {
   surroundings = Surroundings {
     walls: Lines(room.floor.rings().flat_map(ring => straight_walls(ring))),
+    skirted_walls: Lines(straight_walls(room.floor.outline)),
     skirting,
     areas: room.covered.map(outline => Area { outline, sides: Lines(edges(outline)) }),
     area_tree: BoxTree(room.covered.map(outline => bounds_of(outline))),
@@ -29,7 +30,13 @@ pub fn find(room: Room, grid: Grid, layout: Layout, skirting: Gap) -> List<List<
   layout.pieces.map(piece => surroundings.joints_of(piece, grid))
 }
 
-type Surroundings { walls: Lines, skirting: Gap, areas: List<Area>, area_tree: BoxTree }
+type Surroundings {
+  walls: Lines,
+  skirted_walls: Lines,  // only the outline's, since a hole may be a flush hatch or a drain
+  skirting: Gap,
+  areas: List<Area>,
+  area_tree: BoxTree,
+}
 
 fn Surroundings.joints_of(self, piece: Piece, grid: Grid) -> List<Joint> {
   var found = List<Joint>()
@@ -46,8 +53,8 @@ fn Surroundings.joints_of(self, piece: Piece, grid: Grid) -> List<Joint> {
 // Both ends have to be in reach of the same wall, or the edge may come out between them.
 fn Surroundings.is_under_skirting(self, edge: Segment) -> Bool {
   reach = @skirting + tolerance
-  @walls.tree.any_near(Bounds { low: edge.from, high: edge.from }, reach, index => {
-    stretch_near(edge, @walls.segments[index], reach) is some(stretch)
+  @skirted_walls.tree.any_near(Bounds { low: edge.from, high: edge.from }, reach, index => {
+    stretch_near(edge, @skirted_walls.segments[index], reach) is some(stretch)
       and stretch.start <= 0
       and stretch.end >= length_of(edge)
   })

@@ -99,10 +99,19 @@ test "a straight wall that's drawn in parts has one skirting" {
   expect Site { outline, skirting: 12_000 }.showing().is_empty()
 }
 
-test "a column has skirting, which reaches only so far past its corners" {
-  site = Site { outline: box_mm(0, -303, 600, 603), holes: [box_mm(306, 4, 400, 296)] }
+test "skirting reaches only so far past a pier's corners" {
+  pier = ring_mm([(600, 4), (306, 4), (306, 296), (600, 296)])
+  site = Site { outline: ring_mm([(600, 603), (0, 603), (0, -303), (600, -303)]) + pier }
   expect Site { ..site, skirting: 4900 }.showing().has("(303, 300) to (303, 0)")
   expect not Site { ..site, skirting: 5000 }.showing().has("(303, 300) to (303, 0)")
+}
+
+test "a column has no skirting, unless that's drawn as a covered area" {
+  site = Site { outline: box_mm(0, -303, 600, 603), holes: [box_mm(306, 4, 400, 296)] }
+  expect Site { ..site, skirting: 12_000 }.showing() == site.showing()
+  expect site.showing().has("(303, 300) to (303, 0)")
+  expect not Site { ..site, covered: [box_mm(294, -8, 412, 308)] }.showing()
+    .has("(303, 300) to (303, 0)")
 }
 
 // The only joint edge here runs from (303, 300) to (303, 0).
