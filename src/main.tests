@@ -563,6 +563,29 @@ test "a piece is cut early if an earlier row needs its offcut" with scenarios {
   expect_plan(room, "--order floor", cut_early_plan)
 }
 
+const partition_plan: Str = embed "../test/numbers/partition.txt"
+
+test "a split tile's pieces are numbered from left to right" with scenarios {
+  room = `{"outline": [[0,0], [80,0], [80,500], [200,500], [200,0], [300,0], [300,603], [0,603]]}`
+  expect_plan(room, "--order floor", partition_plan)
+}
+
+// A partition runs in from the left wall.
+const two_stalls =
+  `{"outline": [[0,0], [603,0], [603,300], [0,300], [0,180], [500,180], [500,80], [0,80]]}`
+
+const turned_grid_plan: Str = embed "../test/numbers/turned_grid.txt"
+
+test "left is the grid's, when it's turned" with scenarios {
+  expect_plan(two_stalls, "--angle 90 --start 603,0", turned_grid_plan)
+}
+
+const equally_left_plan: Str = embed "../test/numbers/equally_left.txt"
+
+test "of two pieces that are equally far left, the lower comes first" with scenarios {
+  expect_plan(two_stalls, "", equally_left_plan)
+}
+
 test "--help gives --order and its choices" with scenarios {
   with_tool(() => {
     expect run_command("--help").stdout
