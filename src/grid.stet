@@ -25,6 +25,9 @@ pub data Grid {
 
 pub fn Grid.tile_size(self) -> Point { point(@width, @height) }
 
+// Returns true if the rows follow one of the room's axes, so that turning a point rounds nothing.
+pub fn Grid.is_upright(self) -> Bool { @degrees % 90 == 0 }
+
 // Returns the step from one tile to the next.
 pub fn Grid.pitch(self) -> Point { point(@width + @grout, @height + @grout) }
 

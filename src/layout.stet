@@ -19,8 +19,33 @@ pub data Layout { runs: List<Run> = [], pieces: List<Piece> = [] }
 
 pub fn Layout.whole_count(self) -> Int { @runs.sum(run => run.count()) }
 
+// Some corner of `a` is as far left as any of `b`, and no higher than those that are just as far.
+// On a slanting grid, rounding blurs that by under 0.004 mm.
+spec fn starts_first(a: Shape, b: Shape, is_upright: Bool) -> Bool {
+  any p in a.outline {
+    every q in b.outline {
+      if is_upright { p.x < q.x or (p.x == q.x and p.y <= q.y) } else { p.x < q.x + 4 }
+    }
+  }
+}
+
+spec fn are_in_order(pieces: [Piece], is_upright: Bool) -> Bool {
+  every later, b in pieces {
+    every earlier in 0..later { may_precede(pieces[earlier], b, is_upright) }
+  }
+}
+
+spec fn may_precede(a: Piece, b: Piece, is_upright: Bool) -> Bool {
+  a.cell.row < b.cell.row
+    or (a.cell.row == b.cell.row and a.cell.column < b.cell.column)
+    or (a.cell == b.cell and starts_first(a.shape, b.shape, is_upright))
+}
+
 pub fn lay_out(room: Room, grid: Grid) -> Layout {
   claim cover.is_exact(room, grid, result)
+
+  // The pieces go row by row and from left to right, even within one cell.
+  claim are_in_order(result.pieces, grid.is_upright())
 
   walls = clip.walls_of(room.floor.mapped(p => grid.from_room(p)))
   var rows = Map<Int, Row>()

@@ -48,6 +48,25 @@ test "a crumb is planned like any other piece" {
     == [point(extra, 300_000), point(300_000, extra), point(extra, extra)]
 }
 
+type WholeDegrees = Int where -360 <= it <= 360
+type LeftWall = Int where 0 <= it <= 200_000
+
+test "turning the room with the grid keeps the order of pieces that start at one wall" (
+  degrees: WholeDegrees,
+  left: LeftWall,
+) {
+  // Two partitions run in from the left wall, which leaves three stalls in the first cell.
+  partitions = [(210_000, 190_000), (110_000, 90_000)].flat_map(((top, bottom)) => {
+    ring([(left, top), (400_000, top), (400_000, bottom), (left, bottom)])
+  })
+
+  outline = ring([(left, 0), (500_000, 0), (500_000, 300_000), (left, 300_000)]) + partitions
+  grid = Grid { ..squares, degrees: F64(degrees), start: point(7001, -90_002) }
+  room = Room(outline.map(p => grid.to_room(Cell { column: 0, row: 0 }, p)), [])
+  stalls = lay_out(room, grid).pieces.filter(piece => piece.cell.column == 0)
+  expect stalls.map(piece => (bounds_of(piece.shape.outline).low.y + 500) / 1000) == [0, 110, 210]
+}
+
 test "the largest room and tile fit the arithmetic" {
   room = Room(ring_mm([(-10_000_000, -10_000_000), (10_000_000, -10_000_000), (0, 10_000_000)]), [])
   start = point(10_000_000_000, 10_000_000_000)
