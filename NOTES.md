@@ -16,6 +16,7 @@
 13. In either order, each piece comes from the same tile, by the same cuts, and goes to the same place.
 14. With `--order floor`, everything that I mark on a tile, holes too, is given before that tile's first piece is laid.
 15. Skirting never hides a joint for being near a hole.
+16. Pieces are numbered row by row and from left to right, even within one cell.
 
 ## Other rules
 - With `--order floor`, a piece is cut early only if a lower-numbered piece needs its offcut, directly or through other offcuts. All of its lines then come just ahead of the first such piece, under that piece's row heading. Its own place in its own row has one line that says to fetch it and how to lay it.
@@ -35,6 +36,8 @@
 - With a blade under 0.1 mm, a notch whose cuts wouldn't meet is passed over.
 - Parts of a tile that meet at only a point are separate pieces.
 - Rows and columns form a straight grid, with no offset between rows.
-- Pieces are numbered row by row from the bottom of the grid, and from left to right. Cut tiles are numbered from 1, and whole tiles follow them.
+- If the grid's angle isn't a multiple of 90 degrees, corners under 0.004 mm apart count as equally far left in numbering a cell's pieces, since turning them is rounded.
+- Two pieces whose lowest leftmost corners are the very same point may be numbered in either order.
+- Cut tiles are numbered from 1, and whole tiles follow them.
 - A cut across a very small tip is drawn longer than the stock, and at least 5 mm long, so that its direction is clear. Its ends may be off the tile.
 - A field in the room's file other than `outline`, `holes` and `covered` is refused, so that a misspelled `holes` isn't tiled over.

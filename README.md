@@ -25,6 +25,8 @@ Then come the steps for each tile that's cut, such as these, and last the places
         Saw (71.4, 300) to (300, 168)
         Turn 180° counterclockwise, and lay in row -2, column 7, at (2073.8, 650) (2139.8, 535.7) (2337.8, 650)
 
+Pieces are numbered row by row from the bottom of the grid, and from left to right, in every format. Within one cell, they go in the order of their leftmost corners. If those are equally far left, the piece with the lowest such corner comes first. Left and low are the grid's, at any angle.
+
 | Option | Meaning |
 |-|-|
 | `--tile WxH` | The tile's size. The width runs along the grid's rows. |
@@ -142,6 +144,7 @@ The proofs are about the program's own figures, in whole micrometres, in runs th
 
 **Proved of the plan:**
 - The shape that's marked on a tile is the piece's own, holes and all, never flipped or stretched. Turning it by the plan's degrees lines it up with its place in the grid.
+- The pieces are numbered row by row and from left to right, even within one cell. If the grid's angle isn't a multiple of 90°, the order within a cell is proved to under 0.004 mm, and that the lower of two pieces wins a tie is only tested.
 - The whole tiles' numbers follow the cut tiles' without a gap or a repeat, and the last is the count.
 - With `--joints factory`, hidden joints never cost a tile: you need no more than if every joint edge showed. That the count is no higher than in a run with no skirting and no covered areas is only tested.
 - A plan is only printed if it passed both checks below, for the room and the options that were read.
@@ -163,7 +166,7 @@ Putting those cuts together into a plan is only tested, and neither check below 
 - The pieces are laid in the order of their numbers.
 - If no piece needs a later one's offcut, none is cut early.
 
-Looking up those offcuts in the plan is only tested, and so is that no piece is cut sooner than it's needed. It isn't proved that the numbers run from left to right, and where a wall or a hole splits one tile, they may not (see REVIEWS.md).
+Looking up those offcuts in the plan is only tested, and so is that no piece is cut sooner than it's needed.
 
 **Checked on every run,** in exact arithmetic, before anything is printed. There are two checks, and if either fails, the program stops with an error. That a good plan passes is only tested.
 

@@ -2,9 +2,12 @@
 // work grows with the length of the walls and not with the area.
 import ./clip { Wall }
 import ./cover
-import ./geometry { Segment, Shape, rectangle, twice_area }
+import ./geometry { Point, Segment, Shape, rectangle, twice_area }
 import ./grid { Cell, Grid }
 import ./room { Room }
+
+// On a slanting grid, rounding can part corners that are equally far left by this many micrometres.
+const slant_rounding = 3
 
 // Whole tiles that lie side by side in one row.
 pub data Run { row: Int, first_column: Int, last_column: Int }
@@ -36,9 +39,11 @@ spec fn are_in_order(pieces: [Piece], is_upright: Bool) -> Bool {
 }
 
 spec fn may_precede(a: Piece, b: Piece, is_upright: Bool) -> Bool {
-  a.cell.row < b.cell.row
-    or (a.cell.row == b.cell.row and a.cell.column < b.cell.column)
-    or (a.cell == b.cell and starts_first(a.shape, b.shape, is_upright))
+  is_before(a.cell, b.cell) or (a.cell == b.cell and starts_first(a.shape, b.shape, is_upright))
+}
+
+spec fn is_before(a: Cell, b: Cell) -> Bool {
+  a.row < b.row or (a.row == b.row and a.column < b.column)
 }
 
 pub fn lay_out(room: Room, grid: Grid) -> Layout {
@@ -50,14 +55,25 @@ pub fn lay_out(room: Room, grid: Grid) -> Layout {
   walls = clip.walls_of(room.floor.mapped(p => grid.from_room(p)))
   var rows = Map<Int, Row>()
   for index, wall in walls {
+    invariant every number, row in rows { row.number == number }
+
     bounds = wall.segment.bounds()
     for row in bounds.low.y.floor_div(grid.pitch().y)..=bounds.high.y.floor_div(grid.pitch().y) {
+      invariant every number, found in rows { found.number == number }
+
       rows.get_or_insert(row, Row { number: row }).add_wall(grid, index, wall.segment)
     }
   }
 
   var layout = Layout {}
-  for row in rows.values().sorted_by(row => row.number) { layout.add_row(grid, walls, row) }
+  numbers = rows.keys().sorted()
+  for at, number in numbers {
+    invariant are_in_order(layout.pieces, grid.is_upright())
+    invariant every piece in layout.pieces { at > 0 and piece.cell.row <= numbers[at - 1] }
+
+    layout.add_row(grid, walls, rows[number])
+  }
+
   if not cover.is_exact(room, grid, layout) { panic("the layout failed its own check") }
   layout
 }
@@ -88,12 +104,25 @@ fn Row.add_wall(edit self, grid: Grid, index: Int, wall: Segment) {
 }
 
 fn Layout.add_row(edit self, grid: Grid, walls: [Wall], row: Row) {
+  proved require are_in_order(@pieces, grid.is_upright())
+  proved require every piece in @pieces { piece.cell.row < row.number }
+  claim are_in_order(@pieces, grid.is_upright())
+  claim every piece in @pieces { piece.cell.row <= row.number }
+
   crossings = row.crossings.sorted()
   nearby = row.walls_by_column.entry_list().sorted_by(entry => entry.key)
   for index, entry in nearby {
+    invariant are_in_order(@pieces, grid.is_upright())
+    invariant every piece in @pieces {
+      piece.cell.row < row.number
+        or (piece.cell.row == row.number
+          and index > 0
+          and piece.cell.column <= nearby[index - 1].key)
+    }
+
     cell = Cell { column: entry.key, row: row.number }
     if clip.pieces_in(grid, cell, walls, entry.value) is some(shapes) {
-      for shape in shapes { @add_shape(grid, cell, shape) }
+      @add_shapes(grid, cell, shapes)
     } else if is_on_floor(grid, crossings, cell.column) {
       @add_whole(cell, cell.column)
     }
@@ -108,17 +137,60 @@ fn Layout.add_row(edit self, grid: Grid, walls: [Wall], row: Row) {
   }
 }
 
+// Orders one cell's pieces by their leftmost corners, and those that are equally far left from the
+// bottom up.
+fn left_to_right(take shapes: List<Shape>, grid: Grid) -> List<Shape> {
+  claim every later, b in result {
+    every earlier in 0..later { starts_first(result[earlier], b, grid.is_upright()) }
+  }
+
+  if shapes.size < 2 { return shapes }
+  slack = if grid.is_upright() { 0 } else { slant_rounding }
+  lefts = Set.of(shapes.map(shape => leftmost(shape.outline).x))
+  shapes.sorted_by(shape => start_of(shape.outline, lefts, slack))
+}
+
+// Returns how far left an outline reaches, and its lowest corner there. If one of `lefts` is up to
+// `slack` farther, it counts as reaching that.
+fn start_of(outline: [Point], lefts: Set<Int>, slack: Int) -> (Int, Int) {
+  require slack >= 0
+
+  claim every q in outline { result.0 < q.x or (result.0 == q.x and result.1 <= q.y) }
+  claim any p in outline { p.x <= result.0 + slack and p.y == result.1 }
+
+  corner = leftmost(outline)
+  var left = corner.x, bottom = corner.y
+  for x in corner.x - slack..corner.x {
+    if lefts.has(x) { left = min(left, x) }
+  }
+
+  for p in outline {
+    if p.x <= left + slack { bottom = min(bottom, p.y) }
+  }
+
+  (left, bottom)
+}
+
+fn leftmost(outline: [Point]) -> Point {
+  outline.min_by(p => (p.x, p.y)) else panic("an outline has corners")
+}
+
 fn is_on_floor(grid: Grid, crossings: [Int], column: Int) -> Bool {
   center = column * grid.pitch().x + grid.width / 2
   crossings.partition_point(x => x < center) % 2 == 1
 }
 
 // A wall may take nothing from a tile but a rounding error, which leaves it whole.
-fn Layout.add_shape(edit self, grid: Grid, cell: Cell, shape: Shape) {
-  if shape.twice_area() == twice_area(rectangle(grid.tile_size())) {
+fn Layout.add_shapes(edit self, grid: Grid, cell: Cell, take shapes: List<Shape>) {
+  proved require are_in_order(@pieces, grid.is_upright())
+  proved require every piece in @pieces { is_before(piece.cell, cell) }
+  claim are_in_order(@pieces, grid.is_upright())
+  claim every piece in @pieces { is_before(piece.cell, cell) or piece.cell == cell }
+
+  if shapes is [shape] and shape.twice_area() == twice_area(rectangle(grid.tile_size())) {
     @add_whole(cell, cell.column)
   } else {
-    @pieces.push(Piece { cell, shape })
+    @pieces.append(left_to_right(shapes, grid).map(shape => Piece { cell, shape }))
   }
 }
 
