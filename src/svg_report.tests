@@ -67,7 +67,23 @@ const pixel_rounding: F64 = 0.03
 const last_digit: F64 = 0.001
 
 data Outline { rings: List<Polygon>, fill: Text }
-data Caption { at: Spot, text: Text }
+data Caption { at: Spot, text: Text, font_size: F64 }
+
+// A character is taken to be 0.65 of its font size wide, and as high as its font size.
+fn Caption.box(self) -> Polygon {
+  (dx, dy) = (0.65 * @font_size * F64(@text.char_count()) / 2, @font_size / 2)
+  [(-dx, -dy), (dx, -dy), (dx, dy), (-dx, dy)].map(((x, y)) => (@at.0 + x, @at.1 + y))
+}
+
+fn expect_apart(captions: [Caption]) {
+  boxes = captions.map(caption => extent(caption.box()))
+  for index, (low, high) in boxes {
+    expect captions[index].font_size > 0
+    expect boxes[..index].all(((start, end)) => {
+      end.0 < low.0 or end.1 < low.1 or high.0 < start.0 or high.1 < start.1
+    })
+  }
+}
 
 // The floor, or one cut tile. Its first outline is the floor's or the tile's own. The marks are its
 // covered areas, and then its sawn joints.
@@ -116,7 +132,11 @@ fn read_panels(svg: Str) -> List<Panel> {
         panels.push(Panel { title: text })
       } else {
         at = (number(line, "x"), number(line, "y"))
-        panels[panels.size - 1].captions.push(Caption { at, text })
+        panels[panels.size - 1].captions.push(Caption {
+          at,
+          text,
+          font_size: number(line, "font-size"),
+        })
       }
     }
   }
@@ -247,4 +267,12 @@ test "that holds for a run of rooms with many holes and turns" {
 
 test "that holds for a run of rooms with covered areas and sawn joints" {
   for seed in 0..20 { expect_same_plan(jobs.factory_sample(u64(seed), :anywhere)) }
+}
+
+test "the numbers of 16 strips on one tile don't overlap" {
+  room = Room(box_mm(0, 0, 3040, 4845), [])
+  grid = Grid { width: 300_000, height: 300_000, grout: 3000 }
+  panels = read_panels(render(nest(grid, lay_out(room, grid), Rules { kerf: 2000 }), room))
+  expect panels.map(panel => panel.captions.size) == [16, 16]
+  for panel in panels { expect_apart(panel.captions) }
 }
