@@ -105,7 +105,7 @@ fn shared_part(polygon: Polygon, window: Polygon) -> Polygon {
   kept
 }
 
-fn shared_area(polygon: Polygon, window: Polygon) -> F64 {
+pub fn shared_area(polygon: Polygon, window: Polygon) -> F64 {
   signed_area(shared_part(polygon, window)).abs()
 }
 

@@ -66,7 +66,19 @@ const pixel_rounding: F64 = 0.03
 // The JSON plan is rounded to this many millimetres.
 const last_digit: F64 = 0.001
 
-data Outline { rings: List<Polygon>, fill: Text }
+data Outline { rings: List<Polygon>, fill: Text, line_width: F64 }
+
+// README.md's limit: a sliver is everywhere thinner than the line that's drawn round it.
+fn Outline.is_sliver(self) -> Bool {
+  model.spots_in_every_region(@rings)
+    .all(p => not contains(@rings, p) or is_near_border(@rings, p, @line_width / 2))
+}
+
+fn Outline.holds(self, box: Polygon) -> Bool {
+  shared = @rings.map(ring => model.shared_area(ring, box))
+  shared[0] - shared[1..].sum() > 0.999 * model.signed_area(box)
+}
+
 data Caption { at: Spot, text: Text, font_size: F64 }
 
 // A character is taken to be 0.65 of its font size wide, and as high as its font size.
@@ -117,8 +129,11 @@ fn read_panels(svg: Str) -> List<Panel> {
   var panels = List<Panel>()
   for line in svg.lines() {
     if line.starts_with("<path") {
-      outline = Outline { rings: read_rings(attribute(line, "d")), fill: attribute(line, "fill") }
-      panels[panels.size - 1].outlines.push(outline)
+      panels[panels.size - 1].outlines.push(Outline {
+        rings: read_rings(attribute(line, "d")),
+        fill: attribute(line, "fill"),
+        line_width: number(line, "stroke-width"),
+      })
     } else if line.starts_with("<polygon") {
       numbers = numbers_in(attribute(line, "points")).1
       panels[panels.size - 1].marks.push(numbers.chunks(2).map(pair => (pair[0], pair[1])))
@@ -184,6 +199,24 @@ fn Panel.expect_numbers(self, pieces: [PieceEntry]) {
     at = captions[index].at
     expect contains(outline.rings, at) or is_near_border(outline.rings, at, 0.5)
   }
+
+  @expect_legible(pieces.size)
+}
+
+// But for a sliver's, each number and turn mark lies wholly on its own piece, and clear of the
+// rest.
+fn Panel.expect_legible(self, piece_count: Int) {
+  outlines = @outlines.last_items(piece_count)
+  var legible = List<Caption>(), index = -1
+  for caption in @captions {
+    if not caption.text.starts_with("↺") { index += 1 }
+    expect caption.font_size > 0
+    if outlines[index].is_sliver() { continue }
+    expect outlines[index].holds(caption.box())
+    legible.push(caption)
+  }
+
+  expect_apart(legible)
 }
 
 fn rings_of(entry: ShapeEntry) -> List<Polygon> { [entry.outline] + entry.holes }
@@ -275,4 +308,23 @@ test "the numbers of 16 strips on one tile don't overlap" {
   panels = read_panels(render(nest(grid, lay_out(room, grid), Rules { kerf: 2000 }), room))
   expect panels.map(panel => panel.captions.size) == [16, 16]
   for panel in panels { expect_apart(panel.captions) }
+}
+
+test "nor do thin strips' numbers and turn marks, even with no kerf between them" {
+  width = each(1200, 3000, 20_000)
+  room = Room(rectangle(point(303_000 + width, 303_000 * 8 + width)), [])
+  grid = Grid { width: 300_000, height: 300_000, grout: 3000 }
+  rules = Rules { kerf: each(0, 2000), turns: [:quarter, :half, :three_quarters] }
+  sample = Sample { room, grid, rules, skirting: each(none, 0) }
+  expect_same_plan(sample)
+  for panel in read_panels(render(sample.plan(), room)) { expect_apart(panel.captions) }
+}
+
+test "nor do the numbers on a floor so long that its tiles are far under a pixel" {
+  // All but the first 2 m of the floor lies in a grout joint, and takes no tile.
+  outline = ring_mm([(0, 60), (2000, 60), (2000, 101), (9_000_000, 101), (2000, 102), (0, 140)])
+  (room, grid) = (Room(outline, []), Grid { width: 100_000, height: 100_000, grout: 3000 })
+  floor = read_panels(render(nest(grid, lay_out(room, grid), Rules { kerf: 2000 }), room))[0]
+  expect floor.captions.size > 30
+  expect_apart(floor.captions)
 }
