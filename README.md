@@ -93,6 +93,14 @@ The summary counts the joint edges that are sawn, and each is listed before its 
 
 The drawing shows those edges in red, on the floor and on the cut tiles, and the covered floor in gray.
 
+### The drawing
+
+`--format svg` draws the floor, and below it each tile that's cut. A piece has its number in both places, and any turn is marked under the number on its tile. They're made small enough to lie wholly on their own piece, so none overlaps another. Zoom in to read a thin piece's. A character is taken to be 0.65 of its font size wide, and as high as its font size.
+
+The limit is a sliver that's everywhere thinner than the line drawn round it. A number never shrinks below 1/200 of its usual size, so a sliver's may spill over and overlap a neighbor's. That line is half a pixel on a cut tile, which is 1.1 mm of a 300 mm tile. On the floor, it's at most 1/120 of the tile's shorter side, or 2.5 mm of that tile.
+
+Outlines are drawn to 0.01 pixels, which is 3 mm on a floor that's 200 m square. A piece that's thinner than that may be drawn as a line, with its number at its true place.
+
 ### The room
 
 A room is a JSON file, or `-` for standard input. All lengths are in millimetres. Seen from above, x runs right and y runs up.
@@ -185,6 +193,7 @@ The second check is that the pieces and whole tiles cover the floor exactly, apa
 - A model saw follows that plan, and stops where it says. The cuts can be made in the order given, and in that of `--order floor`. They free each piece and each offcut that's kept, and the blade runs through no piece. With no kerf, every cut goes right across its stock. Trimming a hollow and cutting out a hole aren't modeled.
 - With `--joints factory`, a separate model says which edges are joints and which show. The plan lists just the sawn ones, they're all hidden, and the pieces and their places are the same as with `--joints any`.
 - The text, in both orders, and the drawing are read back, and show the same plan as the JSON. Each cut in the text shows which way to saw. With `--order floor`, all of a tile's outlines and holes are given before any of its pieces is laid.
+- In the drawing, each number and turn mark lies wholly on its own piece and overlaps no other, apart from slivers.
 - The room and each option mean the same to the command as to those tests.
 
 That offcuts are reused where they can be, that pieces with an edge that shows go first, and that bad rooms and options are refused, is tested by examples.

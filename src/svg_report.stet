@@ -1,8 +1,11 @@
 // The plan as a drawing: the floor, and below it each tile that's cut. A piece has the same number
 // and color in both.
 import markup
-import ./geometry { Bounds, Point, Segment, Shape, bounds_of, edges, point, rectangle }
+import vectors { Vec2, vec2 }
+import ./convex { spot }
+import ./geometry { Bounds, Point, Segment, Shape, bounds_of, rectangle }
 import ./grid { Cell }
+import ./label_fit
 import ./plan { Plan, piece_number }
 import ./room { Room }
 import ./text_report { headline }
@@ -15,14 +18,26 @@ const floor_height: F64 = 720
 const tile_side: F64 = 142
 const tile_spacing: F64 = 20
 
+// These are shares of a label's font size.
+const character_width: F64 = 0.65
+const line_spacing: F64 = 1.1
+const label_padding: F64 = 0.2
+
+// At this scale, a label fits on any piece that's as thick as the line round it.
+const least_label_scale: F64 = 0.005
+
 const key = "Gray: covered. Red: sawn at a hidden joint."
 
 // Puts part of the plane on the page, where y runs down.
 data View { bounds: Bounds, left: F64, top: F64, scale: F64 }
 
-fn View.x(self, p: Point) -> Text { (@left + F64(p.x - @bounds.low.x) * @scale).to_fixed(2) }
+fn View.on_page(self, at: Vec2<F64>) -> Vec2<F64> {
+  vec2(@left + (at.x - F64(@bounds.low.x)) * @scale, @top + (F64(@bounds.high.y) - at.y) * @scale)
+}
 
-fn View.y(self, p: Point) -> Text { (@top + F64(@bounds.high.y - p.y) * @scale).to_fixed(2) }
+fn View.x(self, p: Point) -> Text { @on_page(spot(p)).x.to_fixed(2) }
+
+fn View.y(self, p: Point) -> Text { @on_page(spot(p)).y.to_fixed(2) }
 
 fn View.width(self) -> F64 { F64(@bounds.size().x) * @scale }
 
@@ -76,7 +91,8 @@ fn draw_floor(edit parts: List<Html>, view: View, plan: Plan, site: Room) {
     for step in cut_tile.steps {
       piece = plan.shape_on_floor(step)
       parts.push(shape(view, piece, color(index), font_size / 30))
-      labels.push(label(view, label_point(piece), "{piece_number(step.piece)}", font_size))
+      number = LabelLine { text: "{piece_number(step.piece)}", font_size }
+      labels.append(label(view, piece, [number]))
       for side in plan.sawn_joints_on_floor(step) {
         sawn_edges.push(sawn_edge(view, side, font_size / 5))
       }
@@ -131,12 +147,12 @@ fn draw_cut_tiles(edit parts: List<Html>, top: F64, plan: Plan) -> F64 {
     }
 
     for step in cut_tile.steps {
-      at = label_point(plan.shape_on_tile(step))
-      parts.push(label(view, at, "{piece_number(step.piece)}", 11))
+      var lines: List<LabelLine> = [LabelLine { text: "{piece_number(step.piece)}", font_size: 11 }]
       if step.placement.turn is not :straight {
-        below = View { ..view, top: view.top + 10 }
-        parts.push(label(below, at, "↺{step.placement.turn.degrees}°", 8))
+        lines.push(LabelLine { text: "↺{step.placement.turn.degrees}°", font_size: 8 })
       }
+
+      parts.append(label(view, plan.shape_on_tile(step), lines))
     }
 
     bottom = view.top + view.height()
@@ -161,27 +177,39 @@ fn path_of(view: View, drawn: Shape) -> Text {
   drawn.rings().map(ring => "M" + ring.map(p => "{view.x(p)} {view.y(p)}").join("L") + "Z").join("")
 }
 
-fn label(view: View, at: Point, text: Str, font_size: F64) -> Html {
-  "<text x=\"{view.x(at)}\" y=\"{view.y(at)}\" dy=\"0.35em\" font-size=\"{font_size.to_fixed(2)}\" text-anchor=\"middle\">{text}</text>\n"
-}
+// One line of a piece's label, and its font size if the piece has room.
+data LabelLine { text: Text, font_size: F64 }
 
-// The center of an L or a ring isn't on it. So this slices the piece at a few heights, and takes
-// the middle of a wide slice, preferably one that's far from the top and the bottom.
-fn label_point(piece: Shape) -> Point {
-  bounds = bounds_of(piece.outline)
-  sides = piece.rings().flat_map(ring => edges(ring))
-  var best = piece.outline[0], best_score = 0
-  for eighths in 1..8 {
-    y = bounds.low.y + bounds.size().y * eighths / 8
-    crossings =
-      sides.filter(side => (side.from.y > y) != (side.to.y > y)).map(side => side.x_at(y)).sorted()
-    for slice in crossings.chunks(2) {
-      score = (slice[1] - slice[0]) * eighths * (8 - eighths)
-      if score > best_score {
-        (best, best_score) = (point((slice[0] + slice[1]) / 2, y), score)
+fn LabelLine.width(self) -> F64 { F64(@text.char_count()) * character_width * @font_size }
+
+fn LabelLine.height(self) -> F64 { line_spacing * @font_size }
+
+// Sets the lines one under another, as much smaller as they have to be to lie wholly on the piece.
+fn label(view: View, piece: Shape, lines: [LabelLine]) -> List<Html> {
+  width = lines.map(line => line.width()).max() else panic("a label has a line")
+  height = lines.sum(line => line.height())
+  padding = 2 * label_padding * lines[0].font_size
+  fit = label_fit.fit(piece, vec2(width + padding, height + padding) / view.scale)
+  (center, scale) = (view.on_page(fit.center), max(fit.scale, least_label_scale))
+
+  // The smaller a label is, the more decimal places it takes to keep it where it fits.
+  places = 2 + (-(lines[0].font_size * scale).log10()).ceil().to_int_clamped(0, 98)
+  var texts = List<Html>(), top = center.y - height * scale / 2
+  for line in lines {
+    (x, y) = (center.x.to_fixed(places), (top + line.height() * scale / 2).to_fixed(places))
+    size = line.font_size * scale
+    (font_size, rim) = (size.to_fixed(places), (size * label_padding).to_fixed(places))
+    top += line.height() * scale
+
+    // The piece's own lines may run under a small label, so that gets a white rim.
+    texts.push(
+      if scale < 0.5 {
+        "<text x=\"{x}\" y=\"{y}\" dy=\"0.35em\" font-size=\"{font_size}\" text-anchor=\"middle\" stroke=\"white\" stroke-width=\"{rim}\" paint-order=\"stroke\">{line.text}</text>\n"
+      } else {
+        "<text x=\"{x}\" y=\"{y}\" dy=\"0.35em\" font-size=\"{font_size}\" text-anchor=\"middle\">{line.text}</text>\n"
       }
-    }
+    )
   }
 
-  best
+  texts
 }

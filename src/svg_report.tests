@@ -1,5 +1,5 @@
 import json
-import ./geometry { encloses }
+import ./geometry { point }
 import ./grid { Grid }
 import ./jobs { Corners, Sample }
 import ./joints
@@ -10,14 +10,6 @@ import ./nest { nest }
 import ./plan { Rules }
 import ./room { Room }
 import ./samples { box_mm, numbers_in, ring_mm }
-
-test "a number is put on its piece, and not in a notch or a hole" {
-  l_shape = ring_mm([(0, 0), (300, 0), (300, 20), (20, 20), (20, 300), (0, 300)])
-  expect encloses(l_shape, label_point(Shape { outline: l_shape }))
-
-  hole = box_mm(20, 20, 280, 280).reversed()
-  expect not encloses(hole, label_point(Shape { outline: box_mm(0, 0, 300, 300), holes: [hole] }))
-}
 
 test "the page shows y running up, so that no piece is drawn mirrored" {
   view = fitted(bounds_of(box_mm(0, 0, 100, 50)), top: 0, width: 200, height: 200)
