@@ -23,4 +23,15 @@ expect_plan() {
 # The checksums are of the plans that come from searching every offcut for a place for each piece.
 expect_plan 25x25 2667407283 --turns 90,180,270
 expect_plan 100x100 361989507 --turns 90,180,270
+
+# Other starting points, turns and angles leave other useless offcuts.
+expect_plan 25x25 1979962696 --turns 180 --start 17,0
+expect_plan 25x25 318594034 --turns 90,180,270 --angle 45
+expect_plan 100x100 460174858 --turns 0 --start 89,99
+expect_plan 100x100 2271649880 --turns 180 --angle 45
+expect_plan 100x100 372537436 --turns 180 --start 85,22
+expect_plan 100x100 780920114 --turns 90,180,270 --angle 90
+expect_plan 100x100 2495075073 --turns 90,180,270 --start 12,23
+expect_plan 100x100 4224633186 --turns 90,180,270 --start 28,97
+expect_plan 100x100 2386249286 --turns 90,180,270 --start 37,15
 exit $code
