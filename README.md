@@ -137,9 +137,13 @@ With those lengths, a piece's edges are within 0.01 mm of their true places. JSO
 
 The packing is approximate, so a cleverer plan may save a few tiles. The largest pieces go first, each onto the smallest offcut that takes it. Offcuts come from straight cuts across the stock, and from at most one notch in each piece. Any other hollow gets a straight cut across its mouth, and is then trimmed. What's trimmed, or comes out of a hole, is waste. A snap cutter can't stop at a corner, so with `--kerf 0` every hollow is done that way.
 
-A hall of 200 m by 200 m with 432 round columns, in 300 mm tile, takes about 0.2 seconds, in either order. Where unused offcuts pile up and no two are alike, the time grows with the square of the cut pieces: a wedge of 2 km with 11,500 of them takes 5 seconds. The SVG draws every tile, so for that hall it's over 50 MB.
+A hall of 200 m by 200 m with 432 round columns, in 300 mm tile, takes about 0.2 seconds, in either order. The SVG draws every tile, so for that hall it's over 50 MB.
 
-With `--joints factory`, skirting and a hundred covered areas, the hall takes under a second at most angles. More offcuts go unused, so they pile up sooner: a wedge of 2 km by 1 m takes 3 seconds, where `--joints any` takes 0.1.
+With `--joints factory`, skirting and a hundred covered areas, the hall takes under a second at most angles. So does a corridor of 500 m by 3 m that's out of square, in 100 mm tile that runs along it, from any of the starting points that were tried.
+
+What's still slow is a long, slanting wall whose offcuts go unused. No two are alike, and each piece is compared with them all, so the time grows with the square of the cut pieces:
+- With `--joints factory`, most offcuts lose the edge that's needed. At 2 km, that corridor has 37,000 pieces and takes 4 seconds, or 17 if none may be turned, where `--joints any` takes 0.5. At 5 km it takes 30 seconds, or over a minute.
+- With `--joints any`, it happens if offcuts are the wrong shape and can't be turned. A wedge of 2 km by 1.1 km, in 300 mm tile, has 10,000 pieces and takes 5 seconds. The corridor of 500 m takes 3 with `--angle 45`.
 
 No job is refused for its size, so one that's large enough can run out of memory:
 - Text or JSON takes about 1 KB for each cut piece. That's under 20 MB for the hall, and 300 MB for the largest room, 20 km square, in 300 mm tile that's square to the walls. With `--order floor`, that room's text takes 340 MB.
@@ -194,6 +198,7 @@ The second check is that the pieces and whole tiles cover the floor exactly, apa
 - With `--joints factory`, a separate model says which edges are joints and which show. The plan lists just the sawn ones, they're all hidden, and the pieces and their places are the same as with `--joints any`.
 - The text, in both orders, and the drawing are read back, and show the same plan as the JSON. Each cut in the text shows which way to saw. With `--order floor`, all of a tile's outlines and holes are given before any of its pieces is laid.
 - In the drawing, each number and turn mark lies wholly on its own piece and overlaps no other, apart from slivers.
+- The quick look that rules out an offcut for a piece never rules out one that a full search could use.
 - The room and each option mean the same to the command as to those tests.
 
 That offcuts are reused where they can be, that pieces with an edge that shows go first, and that bad rooms and options are refused, is tested by examples.

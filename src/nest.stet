@@ -3,6 +3,7 @@
 //
 // A joint edge that shows has to be a factory edge, so the pieces that have one go before the rest.
 import ./audit
+import ./footprint { Footprint, Needs }
 import ./geometry { Point, Segment, bounds_of, convex_hull, twice_area }
 import ./grid { Grid }
 import ./joints { Joint }
@@ -82,7 +83,7 @@ data Spare { tile: Int, step: Int, cut: Int }
 
 // Spares that are the same part of their tiles, oldest first. A long wall or a row of columns
 // leaves a great many, and a piece only has to be tried on one.
-data Stack { offcut: Offcut, area: F64, spares: Deque<Spare> = Deque() }
+data Stack { offcut: Offcut, area: F64, footprint: Footprint, spares: Deque<Spare> = Deque() }
 
 type Bench {
   tile_size: Point,
@@ -94,7 +95,9 @@ type Bench {
 }
 
 fn Bench.cut(edit self, piece: Int, outline: [Point], showing: [Segment], area: F64) {
+  needs = @turns.map(turn => Needs(outline, showing, turn))
   for index in @stacks.partition_point(stack => stack.area < area)..@stacks.size {
+    if not needs.any(need => @stacks[index].footprint.may_hold(need)) { continue }
     placement = @best_placement(@stacks[index].offcut, outline, showing) else continue
     stock = @stacks[index].offcut
     spare = @stacks[index].spares.pop_front() else panic("no stack is empty")
@@ -145,7 +148,7 @@ fn Bench.keep(edit self, offcut: Offcut, spare: Spare) {
   if edit @stacks[first..end].first_where(other => other.offcut == offcut) is some(stack) {
     stack.spares.push_back(spare)
   } else {
-    @stacks.insert(end, Stack { offcut, area })
+    @stacks.insert(end, Stack { offcut, area, footprint: Footprint(offcut, @tile_size) })
     @stacks[end].spares.push_back(spare)
   }
 }
