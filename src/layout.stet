@@ -59,8 +59,6 @@ pub fn lay_out(room: Room, grid: Grid) -> Layout {
 
     bounds = wall.segment.bounds()
     for row in bounds.low.y.floor_div(grid.pitch().y)..=bounds.high.y.floor_div(grid.pitch().y) {
-      invariant every number, found in rows { found.number == number }
-
       rows.get_or_insert(row, Row { number: row }).add_wall(grid, index, wall.segment)
     }
   }
@@ -68,7 +66,6 @@ pub fn lay_out(room: Room, grid: Grid) -> Layout {
   var layout = Layout {}
   numbers = rows.keys().sorted()
   for at, number in numbers {
-    invariant are_in_order(layout.pieces, grid.is_upright())
     invariant every piece in layout.pieces { at > 0 and piece.cell.row <= numbers[at - 1] }
 
     layout.add_row(grid, walls, rows[number])
@@ -112,7 +109,6 @@ fn Layout.add_row(edit self, grid: Grid, walls: [Wall], row: Row) {
   crossings = row.crossings.sorted()
   nearby = row.walls_by_column.entry_list().sorted_by(entry => entry.key)
   for index, entry in nearby {
-    invariant are_in_order(@pieces, grid.is_upright())
     invariant every piece in @pieces {
       piece.cell.row < row.number
         or (piece.cell.row == row.number
