@@ -50,7 +50,7 @@ pub fn lay_out(room: Room, grid: Grid) -> Layout {
   claim cover.is_exact(room, grid, result)
 
   // The pieces go row by row and from left to right, even within one cell.
-  claim are_in_order(result.pieces, grid.is_upright())
+  claim are_in_order(result.pieces, is_upright: grid.degrees % 90 == 0)
 
   walls = clip.walls_of(room.floor.mapped(p => grid.from_room(p)))
   var rows = Map<Int, Row>()
