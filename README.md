@@ -18,9 +18,9 @@ Then come the steps for each tile that's cut, such as these, and last the places
     Tile 34
       Piece 35, 104.7 x 300, from the new tile
         Mark (63.2, 300) (0, 300) (0, 0) (104.7, 0)
-        Saw (104.7, 0) to (63.2, 300), and keep the offcut for piece 23
+        Saw (104.7, 0) to (63.2, 300), and keep the offcut for piece 21
         Lay in row 1, column 11, at (2639.7, 2220.3) (2585, 2188.7) (2735, 1928.9) (2825.7, 1981.3)
-      Piece 23, 228.6 x 132, from the offcut kept for it from piece 35
+      Piece 21, 228.6 x 132, from the offcut kept for it from piece 35
         Mark (300, 168) (300, 300) (71.4, 300)
         Saw (71.4, 300) to (300, 168)
         Turn 180° counterclockwise, and lay in row -2, column 7, at (2073.8, 650) (2139.8, 535.7) (2337.8, 650)
@@ -49,7 +49,7 @@ With `--order floor`, the pieces come in the order of their numbers, under a hea
     Also mark piece 2 at (292, 300) (172, 300) (172, 0) (292, 0)
     Also mark a hole in piece 2 at (252, 170) (252, 130) (212, 130) (212, 170)
 
-There's one exception to the order. An offcut doesn't exist until the piece that leaves it is cut. So if a piece needs the offcut of a later one, that one is cut early, just ahead of it, and fetched when you reach it. That's 14 of the bathroom's 64 pieces.
+There's one exception to the order. An offcut doesn't exist until the piece that leaves it is cut. So if a piece needs the offcut of a later one, that one is cut early, just ahead of it, and fetched when you reach it. That's 15 of the bathroom's 64 pieces.
 
     Row 0
       Cut piece 2 early, for its offcut, and lay it when you reach it
