@@ -1,7 +1,8 @@
-// These tests run the real main on a simulated machine.
+// These tests run the real main on a simulated machine. They're grouped by subject, and each
+// subject's plans are in a folder of test/plans/.
 //
-// To test that a room gives a plan, save the plan under test/plans/, and compare `plan_for` with
-// `saved_plan`. `run` is for a command that prints no plan.
+// To test that a room gives a plan, save the plan there, and compare `plan_for` with `saved_plan`.
+// `run` is for a command that prints no plan.
 import server/scenarios { CommandResult, run_command, start_command }
 import ./jobs { Corners, Sample }
 
@@ -34,6 +35,8 @@ fn saved_plan(name: Str) -> Text {
   saved.1.utf8() else panic("a plan is text")
 }
 
+// ---- The room: where it comes from, and when it's refused ----
+
 test "the room comes from a file or from standard input" with scenarios {
   file = each("closet.json", "-")
   expect plan_for(closet, sizes: no_grout, file: file) == saved_plan("rooms/closet.txt")
@@ -50,16 +53,47 @@ test "a room that's missing or wrong is reported" with scenarios {
   expect run("- {no_grout}", input: `{"outline": [[0]]}`).exit_code == 1
 }
 
-test "the grid's angle and starting point may be negative" with scenarios {
-  expect plan_for(closet, "--angle -90 --start -100,0", no_grout).contains("(2 whole, 2 to cut)")
+test "a covered area that crosses itself makes a bad room" with scenarios {
+  room = `{"outline": [[0,0], [353,0], [353,906], [0,906]], "covered": [`
+    + `[[303,-50], [400,-50], [400,450], [303,450]], [[0,0], [200,200], [200,0], [0,200]]]}`
+  expect run("- {usual_sizes}", input: room) == CommandResult {
+    exit_code: 1,
+    stderr: "tilenest: bad room: covered area 2 crosses or comes within 0.05 mm of itself, on the wall from (0, 0)\n",
+  }
 }
 
-test "pieces are only turned if --turns allows it" with scenarios {
-  // This needs a 90 mm strip along the right wall, another along the top, and a small square.
-  room = `{"outline": [[0, 0], [390, 0], [390, 390], [0, 390]]}`
-  expect plan_for(room, sizes: no_grout).contains("Tiles needed: 3")
-  expect plan_for(room, "--turns 180", no_grout).contains("Tiles needed: 3")
-  expect plan_for(room, "--turns 90,180", no_grout).contains("Tiles needed: 2")
+// ---- The options ----
+
+test "--help gives --order and its choices" with scenarios {
+  expect run("--help").stdout
+    .lines()
+    .any(line => line.contains("--order") and line.contains("tile, floor"))
+}
+
+test "a bad option is refused by name" with scenarios {
+  (arguments, name) = each(
+    ("--grout 0 --kerf 2 --tile 300", "--tile"),
+    ("--grout 0 --kerf 2 --tile 0.3x0.3", "--tile"),
+    ("--grout 0 --kerf 2 --tile 300x100001", "--tile"),
+    ("--tile 300x300 --kerf 2", "--grout"),
+    ("--tile 300x300 --kerf 2 --grout -1", "--grout"),
+    ("--tile 300x300 --kerf 2 --grout nan", "--grout"),
+    ("--tile 300x300 --grout 0", "--kerf"),
+    ("--tile 300x300 --grout 0 --kerf -2", "--kerf"),
+    ("{no_grout} --angle inf", "--angle"),
+    ("{no_grout} --start 1e9,0", "--start"),
+    ("{no_grout} --turns 90,45", "--turns"),
+    ("{no_grout} --joints sawn", "--joints"),
+    ("{no_grout} --joints factory --skirting 100001", "--skirting"),
+    ("{no_grout} --joints any --skirting -1", "--skirting"),
+    ("{no_grout} --order size", "--order"),
+  )
+  refused = run("closet.json {arguments}", files: [("closet.json", closet)])
+  expect refused.exit_code == 2 and refused.stdout == "" and refused.stderr.contains(name)
+}
+
+test "the grid's angle and starting point may be negative" with scenarios {
+  expect plan_for(closet, "--angle -90 --start -100,0", no_grout).contains("(2 whole, 2 to cut)")
 }
 
 test "sizes are rounded to 0.001 mm before the grid is laid" with scenarios {
@@ -110,36 +144,20 @@ test "the room and every option reach the plan as they were given" (
   expect plan_for(room_file(sample), options, sizes_for(sample)) == rendered
 }
 
-test "a bad option is refused by name" with scenarios {
-  (arguments, name) = each(
-    ("--grout 0 --kerf 2 --tile 300", "--tile"),
-    ("--grout 0 --kerf 2 --tile 0.3x0.3", "--tile"),
-    ("--grout 0 --kerf 2 --tile 300x100001", "--tile"),
-    ("--tile 300x300 --kerf 2", "--grout"),
-    ("--tile 300x300 --kerf 2 --grout -1", "--grout"),
-    ("--tile 300x300 --kerf 2 --grout nan", "--grout"),
-    ("--tile 300x300 --grout 0", "--kerf"),
-    ("--tile 300x300 --grout 0 --kerf -2", "--kerf"),
-    ("{no_grout} --angle inf", "--angle"),
-    ("{no_grout} --start 1e9,0", "--start"),
-    ("{no_grout} --turns 90,45", "--turns"),
-    ("{no_grout} --joints sawn", "--joints"),
-    ("{no_grout} --joints factory --skirting 100001", "--skirting"),
-    ("{no_grout} --joints any --skirting -1", "--skirting"),
-    ("{no_grout} --order size", "--order"),
-  )
-  refused = run("closet.json {arguments}", files: [("closet.json", closet)])
-  expect refused.exit_code == 2 and refused.stdout == "" and refused.stderr.contains(name)
-}
-
-test "--format json prints the whole plan" with scenarios {
-  expect plan_for(closet, "--format json", no_grout) == saved_plan("rooms/closet.json")
-}
+// ---- Cuts, offcuts and turns ----
 
 test "the plan explains offcuts, turns, notches and holes" with scenarios {
   room = `{"outline": [[0,0], [700,0], [700,400], [450,400], [450,200], [0,200]],`
     + ` "holes": [[[50,50], [80,50], [50,80]]]}`
-  expect plan_for(room, "--turns 90") == saved_plan("rooms/alcove.txt")
+  expect plan_for(room, "--turns 90") == saved_plan("cuts/alcove.txt")
+}
+
+test "pieces are only turned if --turns allows it" with scenarios {
+  // This needs a 90 mm strip along the right wall, another along the top, and a small square.
+  room = `{"outline": [[0, 0], [390, 0], [390, 390], [0, 390]]}`
+  expect plan_for(room, sizes: no_grout).contains("Tiles needed: 3")
+  expect plan_for(room, "--turns 180", no_grout).contains("Tiles needed: 3")
+  expect plan_for(room, "--turns 90,180", no_grout).contains("Tiles needed: 2")
 }
 
 test "a sliver is planned, and its width isn't shown as 0" with scenarios {
@@ -160,24 +178,11 @@ test "a hollow that isn't a simple notch is trimmed last" with scenarios {
   expect plan_for(room, sizes: no_grout).contains("\n    Trim what's left to the mark\n")
 }
 
-test "a reader that goes away ends the tool quietly" with scenarios {
-  scenarios.run(main, autostart: false, files: [("closet.json", closet)], () => {
-    process = start_command("closet.json {no_grout}")
-    process.close_output()
-    expect process.wait_for_exit(1m) == 141
-  })
-}
+// ---- Notches ----
 
-test "with a snap cutter, a notch is waste, so the next piece takes a new tile" with scenarios {
+test "a square notch has no stop" with scenarios {
   room = `{"outline": [[0,0], [453,0], [453,100], [100,100], [100,300], [0,300]]}`
-  expect plan_for(room, sizes: "--tile 300x300 --grout 3 --kerf 0")
-    == saved_plan("notches/snap_waste.txt")
-}
-
-test "with a snap cutter, what falls away across a notch's mouth is reused" with scenarios {
-  room = `{"outline": [[0,0], [353,0], [353,100], [100,100], [100,300], [0,300]]}`
-  expect plan_for(room, sizes: "--tile 300x300 --grout 3 --kerf 0")
-    == saved_plan("notches/snap_reuse.txt")
+  expect plan_for(room, "--format json") == saved_plan("notches/square.json")
 }
 
 test "a notch that's barely out of square is sawn short of its corner, and reused" with scenarios {
@@ -190,25 +195,15 @@ test "the JSON gives the stop straight after the path" with scenarios {
   expect plan_for(room, "--format json") == saved_plan("notches/out_of_square.json")
 }
 
-test "a square notch has no stop" with scenarios {
-  room = `{"outline": [[0,0], [453,0], [453,100], [100,100], [100,300], [0,300]]}`
-  expect plan_for(room, "--format json") == saved_plan("notches/square.json")
-}
-
-test "a stop of over 1 mm is followed by a trim" with scenarios {
-  room = `{"outline": [[0,0], [300,0], [300,250], [100,100], [250,300], [0,300]]}`
-  expect plan_for(room) == saved_plan("notches/long_stop.txt")
-}
-
 test "a stop of under 1 mm needs no trim" with scenarios {
   room = `{"outline": [[0,0], [300,0], [300,150], [100,100], [100,300], [0,300]]}`
   expect plan_for(room, sizes: "--tile 300x300 --grout 3 --kerf 3")
     == saved_plan("notches/short_stop.txt")
 }
 
-test "a notch is passed over if the stop leaves nothing to saw" with scenarios {
-  room = `{"outline": [[0,0], [300,0], [300,299], [100,100], [299,300], [0,300]]}`
-  expect plan_for(room) == saved_plan("notches/passed_over.txt")
+test "a stop of over 1 mm is followed by a trim" with scenarios {
+  room = `{"outline": [[0,0], [300,0], [300,250], [100,100], [250,300], [0,300]]}`
+  expect plan_for(room) == saved_plan("notches/long_stop.txt")
 }
 
 test "a trim is called for once, by a stop of over 1 mm or by another hollow" with scenarios {
@@ -226,14 +221,24 @@ test "a trim is called for once, by a stop of over 1 mm or by another hollow" wi
   expect printed.count("Trim what's left to the mark") == trims
 }
 
-test "a covered area that crosses itself makes a bad room" with scenarios {
-  room = `{"outline": [[0,0], [353,0], [353,906], [0,906]], "covered": [`
-    + `[[303,-50], [400,-50], [400,450], [303,450]], [[0,0], [200,200], [200,0], [0,200]]]}`
-  expect run("- {usual_sizes}", input: room) == CommandResult {
-    exit_code: 1,
-    stderr: "tilenest: bad room: covered area 2 crosses or comes within 0.05 mm of itself, on the wall from (0, 0)\n",
-  }
+test "a notch is passed over if the stop leaves nothing to saw" with scenarios {
+  room = `{"outline": [[0,0], [300,0], [300,299], [100,100], [299,300], [0,300]]}`
+  expect plan_for(room) == saved_plan("notches/passed_over.txt")
 }
+
+test "with a snap cutter, a notch is waste, so the next piece takes a new tile" with scenarios {
+  room = `{"outline": [[0,0], [453,0], [453,100], [100,100], [100,300], [0,300]]}`
+  expect plan_for(room, sizes: "--tile 300x300 --grout 3 --kerf 0")
+    == saved_plan("notches/snap_waste.txt")
+}
+
+test "with a snap cutter, what falls away across a notch's mouth is reused" with scenarios {
+  room = `{"outline": [[0,0], [353,0], [353,100], [100,100], [100,300], [0,300]]}`
+  expect plan_for(room, sizes: "--tile 300x300 --grout 3 --kerf 0")
+    == saved_plan("notches/snap_reuse.txt")
+}
+
+// ---- Joints that show, and what hides them ----
 
 test "a tile gives two strips with a factory edge, if one may be turned" with scenarios {
   room = `{"outline": [[0,0], [353,0], [353,906], [0,906]]}`
@@ -286,6 +291,32 @@ test "with --joints any, skirting and covered areas are ignored" with scenarios 
   expect plan_for(room, "--joints any --skirting 12") == saved_plan("joints/ignored.txt")
 }
 
+// ---- The pieces' numbers ----
+
+test "a split tile's pieces are numbered from left to right" with scenarios {
+  room = `{"outline": [[0,0], [80,0], [80,500], [200,500], [200,0], [300,0], [300,603], [0,603]]}`
+  expect plan_for(room, "--order floor") == saved_plan("numbers/partition.txt")
+}
+
+// A partition runs in from the left wall.
+const two_stalls =
+  `{"outline": [[0,0], [603,0], [603,300], [0,300], [0,180], [500,180], [500,80], [0,80]]}`
+
+test "left is the grid's, when it's turned" with scenarios {
+  expect plan_for(two_stalls, "--angle 90 --start 603,0") == saved_plan("numbers/turned_grid.txt")
+}
+
+test "of two pieces that are equally far left, the lower comes first" with scenarios {
+  expect plan_for(two_stalls) == saved_plan("numbers/equally_left.txt")
+}
+
+// ---- The order of the text ----
+
+test "--order tile goes tile by tile" with scenarios {
+  room = `{"outline": [[0,0], [353,0], [353,603], [0,603]]}`
+  expect plan_for(room, "--order tile") == saved_plan("order/by_tile.txt")
+}
+
 test "--order floor lists the pieces row by row, and names their tiles" with scenarios {
   room = `{"outline": [[0,0], [353,0], [353,906], [0,906]]}`
   expect plan_for(room, "--turns 180 --joints factory --order floor")
@@ -301,6 +332,16 @@ test "a row with no cut pieces has no heading, and tiles keep their numbers" wit
   room = `{"outline": [[0,0],[503,0],[503,300],[300,300],[300,606],[383,606],[383,906],[0,906]],`
     + ` "holes": [[[100,700],[160,700],[160,760],[100,760]]]}`
   expect plan_for(room, "--order floor") == saved_plan("order/skipped_row.txt")
+}
+
+test "with no cut pieces, --order floor has no section for them" with scenarios {
+  room = `{"outline": [[0,0], [603,0], [603,300], [0,300]]}`
+  expect plan_for(room, "--order floor") == saved_plan("order/all_whole.txt")
+}
+
+test "a piece is cut early if an earlier row needs its offcut" with scenarios {
+  room = `{"outline": [[0,0], [100,0], [100,301], [177,301], [177,603], [0,603]]}`
+  expect plan_for(room, "--order floor") == saved_plan("order/cut_early.txt")
 }
 
 test "a new tile's other pieces are all marked with its first" with scenarios {
@@ -328,45 +369,21 @@ test "a hole is marked with a first piece that's cut early" with scenarios {
   expect plan_for(room, "--order floor") == saved_plan("order/marked_hole_early.txt")
 }
 
-test "with no cut pieces, --order floor has no section for them" with scenarios {
-  room = `{"outline": [[0,0], [603,0], [603,300], [0,300]]}`
-  expect plan_for(room, "--order floor") == saved_plan("order/all_whole.txt")
-}
-
 test "--order floor leaves the JSON as it is" with scenarios {
   room = `{"outline": [[0,0], [353,0], [353,603], [0,603]]}`
   expect plan_for(room, "--format json --order floor") == saved_plan("order/same_json.json")
 }
 
-test "--order tile goes tile by tile" with scenarios {
-  room = `{"outline": [[0,0], [353,0], [353,603], [0,603]]}`
-  expect plan_for(room, "--order tile") == saved_plan("order/by_tile.txt")
+// ---- Formats and output ----
+
+test "--format json prints the whole plan" with scenarios {
+  expect plan_for(closet, "--format json", no_grout) == saved_plan("formats/closet.json")
 }
 
-test "a piece is cut early if an earlier row needs its offcut" with scenarios {
-  room = `{"outline": [[0,0], [100,0], [100,301], [177,301], [177,603], [0,603]]}`
-  expect plan_for(room, "--order floor") == saved_plan("order/cut_early.txt")
-}
-
-test "a split tile's pieces are numbered from left to right" with scenarios {
-  room = `{"outline": [[0,0], [80,0], [80,500], [200,500], [200,0], [300,0], [300,603], [0,603]]}`
-  expect plan_for(room, "--order floor") == saved_plan("numbers/partition.txt")
-}
-
-// A partition runs in from the left wall.
-const two_stalls =
-  `{"outline": [[0,0], [603,0], [603,300], [0,300], [0,180], [500,180], [500,80], [0,80]]}`
-
-test "left is the grid's, when it's turned" with scenarios {
-  expect plan_for(two_stalls, "--angle 90 --start 603,0") == saved_plan("numbers/turned_grid.txt")
-}
-
-test "of two pieces that are equally far left, the lower comes first" with scenarios {
-  expect plan_for(two_stalls) == saved_plan("numbers/equally_left.txt")
-}
-
-test "--help gives --order and its choices" with scenarios {
-  expect run("--help").stdout
-    .lines()
-    .any(line => line.contains("--order") and line.contains("tile, floor"))
+test "a reader that goes away ends the tool quietly" with scenarios {
+  scenarios.run(main, autostart: false, files: [("closet.json", closet)], () => {
+    process = start_command("closet.json {no_grout}")
+    process.close_output()
+    expect process.wait_for_exit(1m) == 141
+  })
 }
