@@ -42,15 +42,32 @@ test "the room comes from a file or from standard input" with scenarios {
   expect plan_for(closet, sizes: no_grout, file: file) == saved_plan("rooms/closet.txt")
 }
 
-test "a room that's missing or wrong is reported" with scenarios {
-  expect run("x {no_grout}")
-    == CommandResult { exit_code: 2, stderr: "tilenest: \"x\": no such file or folder\n" }
+test "a room in a named file is planned in oblong tile" with scenarios {
+  room = `{"outline": [[0,0], [703,0], [703,383], [0,383]]}`
+  expect plan_for(room, "--turns 90", "--tile 600x300 --grout 3 --kerf 2", "room.json")
+    == saved_plan("rooms/oblong_tile.txt")
+}
+
+test "a missing file is reported by name" with scenarios {
+  file = each("x", "missing.json")
+  expect run("{file} {usual_sizes}")
+    == CommandResult { exit_code: 2, stderr: "tilenest: \"{file}\": no such file or folder\n" }
+}
+
+test "an outline that's empty or malformed makes a bad room" with scenarios {
   expect run("- {no_grout}", input: `{"outline": []}`) == CommandResult {
     exit_code: 1,
     stderr: "tilenest: bad room: the outline needs three corners that aren't in line\n",
   }
 
   expect run("- {no_grout}", input: `{"outline": [[0]]}`).exit_code == 1
+}
+
+test "a hole outside the outline makes a bad room" with scenarios {
+  room = `{"outline": [[0,0], [600,0], [600,600], [0,600]],`
+    + ` "holes": [[[100,100], [150,100], [150,150]], [[700,100], [750,100], [750,150]]]}`
+  expect run("- {usual_sizes}", input: room)
+    == CommandResult { exit_code: 1, stderr: "tilenest: bad room: hole 2 is outside the outline\n" }
 }
 
 test "a covered area that crosses itself makes a bad room" with scenarios {
@@ -178,6 +195,12 @@ test "a hollow that isn't a simple notch is trimmed last" with scenarios {
   expect plan_for(room, sizes: no_grout).contains("\n    Trim what's left to the mark\n")
 }
 
+test "a sliver beside a U takes a new tile, since what's trimmed is waste" with scenarios {
+  room = `{"outline": [[0,0], [303.02,0], [303.02,300], [200,300], [200,100], [100,100],`
+    + ` [100,300], [0,300]]}`
+  expect plan_for(room) == saved_plan("cuts/sliver_beside_u.txt")
+}
+
 // ---- Notches ----
 
 test "a square notch has no stop" with scenarios {
@@ -279,6 +302,13 @@ test "a sawn edge may lie in a covered area, and the JSON lists it" with scenari
   expect plan_for(room, "--joints factory --format json") == saved_plan("joints/covered.json")
 }
 
+test "a column's skirting hides a joint if it's drawn as a covered area" with scenarios {
+  room = `{"outline": [[0,0], [906,0], [906,1209], [0,1209]],`
+    + ` "holes": [[[313,303], [603,303], [603,906], [313,906]]],`
+    + ` "covered": [[[301,291], [615,291], [615,918], [301,918]]]}`
+  expect plan_for(room, "--joints factory") == saved_plan("joints/column.txt")
+}
+
 test "the plan with nothing covered is given if it needs fewer tiles" with scenarios {
   room = `{"outline": [[0,0], [453,0], [453,100], [100,100], [100,300], [0,300]],`
     + ` "covered": [[[0,0], [300,0], [300,300], [0,300]]]}`
@@ -308,6 +338,12 @@ test "left is the grid's, when it's turned" with scenarios {
 
 test "of two pieces that are equally far left, the lower comes first" with scenarios {
   expect plan_for(two_stalls) == saved_plan("numbers/equally_left.txt")
+}
+
+test "on a slanting grid, rounding doesn't upset a tie for leftmost" with scenarios {
+  room = `{"outline": [[17.321,10.0], [346.41,200.0], [196.41,459.808], [-132.679,269.808],`
+    + ` [-72.679,165.885], [213.109,330.885], [263.109,244.282], [-22.679,79.282]]}`
+  expect plan_for(room, "--angle 30") == saved_plan("numbers/slanting_tie.txt")
 }
 
 // ---- The order of the text ----
@@ -378,6 +414,19 @@ test "--order floor leaves the JSON as it is" with scenarios {
 
 test "--format json prints the whole plan" with scenarios {
   expect plan_for(closet, "--format json", no_grout) == saved_plan("formats/closet.json")
+}
+
+test "the drawing shrinks a thin strip's number and turn mark, and gives them a rim"
+    with scenarios {
+  room = `{"outline": [[0,0], [423,0], [423,313], [0,313]],`
+    + ` "holes": [[[343,130], [383,130], [383,170], [343,170]]]}`
+  expect plan_for(room, "--turns 90 --format svg") == saved_plan("formats/strips.svg")
+}
+
+test "the drawing shows covered floor in gray, and sawn joints in red" with scenarios {
+  room = `{"outline": [[0,0], [353,0], [353,603], [0,603]],`
+    + ` "covered": [[[303,-50], [400,-50], [400,450], [303,450]]]}`
+  expect plan_for(room, "--joints factory --format svg") == saved_plan("formats/covered.svg")
 }
 
 test "a reader that goes away ends the tool quietly" with scenarios {
