@@ -1,14 +1,14 @@
 import random { Rng }
 import ./geometry { Shape, point }
 import ./grid { Cell, Grid }
-import ./jobs { spot }
 import ./joints { Joint }
 import ./layout { Layout, Piece }
-import ./model { Polygon, contains, offset_from_line, sides }
 import ./placement { Placement, Turn }
 import ./plan { Rules }
 import ./room { Room }
-import ./samples { box_mm, ring, ring_mm }
+import ./testing/model { Polygon, contains, offset_from_line, sides }
+import ./testing/samples { spot }
+import ./testing/shapes { box_mm, ring, ring_mm }
 
 // A step that puts a piece's corner this many micrometres from the tile's.
 fn step(piece: Int, x: Int, y: Int, turn: Turn = :straight) -> Step {

@@ -1,5 +1,5 @@
 import ./room { Room }
-import ./samples { box_mm, ring, ring_mm }
+import ./testing/shapes { box_mm, ring, ring_mm }
 
 // Clips a room to the tile from (0, 0) to (10, 10). Each ring starts at its lowest left corner.
 fn clipped(outline: Ring, holes: [Ring] = []) -> List<Shape>? {

@@ -1,8 +1,8 @@
 import random
 import ./geometry { Ring, rectangle }
-import ./jobs { Corners }
 import ./layout { Piece, Run, lay_out }
-import ./samples { box_mm, ring_mm }
+import ./testing/samples { Corners }
+import ./testing/shapes { box_mm, ring_mm }
 
 const squares = Grid { width: 300_000, height: 300_000, grout: 3000 }
 
@@ -80,7 +80,7 @@ type Slip = drop_piece | repeat_piece | move_piece | move_corner | drop_hole | d
 
 test "any one slip in a layout is noticed" (seed: u64, corners: Corners, slip: Slip) {
   var rng = random.new(seed +% 1)
-  sample = jobs.sample(seed, corners)
+  sample = samples.sample(seed, corners)
   good = lay_out(sample.room, sample.grid)
   if good.pieces.is_empty() { return }
 

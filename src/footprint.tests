@@ -1,10 +1,10 @@
 import ./convex { left_of }
 import ./geometry { Ring, edge, edges, rectangle }
-import ./jobs { Corners }
 import ./offcut { new_tile }
 import ./plan { Plan }
-import ./samples { box_mm, ring, ring_mm }
 import ./saw
+import ./testing/samples { Corners }
+import ./testing/shapes { box_mm, ring, ring_mm }
 
 const tile = Point { x: 300_000, y: 300_000 }
 
@@ -75,7 +75,7 @@ test "no offcut is ruled out for a piece that a full search can place on it" (
   seed: u64,
   corners: Corners,
 ) {
-  plan = jobs.factory_sample(seed, corners).plan()
+  plan = samples.factory_sample(seed, corners).plan()
   size = plan.grid.tile_size()
 
   // The last offcuts are the most cut about.

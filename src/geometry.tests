@@ -1,4 +1,4 @@
-import ./samples { ring }
+import ./testing/shapes { ring }
 
 fn segment(x0: Int, y0: Int, x1: Int, y1: Int) -> Segment {
   Segment { from: point(x0, y0), to: point(x1, y1) }

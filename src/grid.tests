@@ -1,6 +1,6 @@
 import random
-import ./jobs { spot }
-import ./model { Job, tolerance }
+import ./testing/model { Job, tolerance }
+import ./testing/samples { spot }
 
 // The random rooms are small, so they would hide an angle that's slightly off.
 test "a tile is in its true place even 10 km from the starting point" (seed: u64) {

@@ -1,7 +1,7 @@
 import ./geometry { Ring, point, rectangle }
 import ./grid { Cell }
 import ./layout { lay_out }
-import ./samples { box_mm, ring, ring_mm }
+import ./testing/shapes { box_mm, ring, ring_mm }
 import ./units { point_text }
 
 // A room in 300 mm tile, as it lies on the grid.

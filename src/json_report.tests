@@ -1,8 +1,10 @@
 // Judges what the program prints, as an installer would find it: at the saw, and then on the floor.
 import ./geometry
-import ./jobs { Corners, Sample }
-import ./model { EdgeKind, Job, Laid, Polygon, Spot, contains, is_near_border, sides, tolerance }
 import ./room { Room }
+import ./testing/model {
+  EdgeKind, Job, Laid, Polygon, Spot, contains, is_near_border, sides, tolerance,
+}
+import ./testing/samples { Corners, Sample }
 import ./text_report
 
 // The model's own rounding. The kerf gets no more leeway than this.
@@ -234,23 +236,23 @@ fn expect_good_plan(sample: Sample) {
 }
 
 test "any plan can be sawn as printed, and then covers the floor" (seed: u64, corners: Corners) {
-  expect_good_plan(jobs.sample(seed, corners))
+  expect_good_plan(samples.sample(seed, corners))
 }
 
 test "plans with needle tips and crumbs can be sawn too" {
-  expect_good_plan(jobs.sample(each(26, 49_999), :nudged))
+  expect_good_plan(samples.sample(each(26, 49_999), :nudged))
 }
 
 test "a few hundred plans in a row are good" {
   for seed in 0..100 {
-    for corners in Corners.all { expect_good_plan(jobs.sample(u64(seed), corners)) }
+    for corners in Corners.all { expect_good_plan(samples.sample(u64(seed), corners)) }
   }
 }
 
 test "plans are good for blades so thin that a stop's rounding matters" {
   kerf = each(4, 30, 70, 100)
   for seed in 0..20 {
-    var sample = jobs.sample(u64(seed), :anywhere)
+    var sample = samples.sample(u64(seed), :anywhere)
     sample.rules.kerf = kerf
     expect_good_plan(sample)
   }
@@ -267,7 +269,7 @@ fn expect_sawable_by_row(sample: Sample) {
 }
 
 test "any plan can be sawn as --order floor lists it" (seed: u64, corners: Corners) {
-  expect_sawable_by_row(each(jobs.sample(seed, corners), jobs.factory_sample(seed, corners)))
+  expect_sawable_by_row(each(samples.sample(seed, corners), samples.factory_sample(seed, corners)))
 }
 
 // README.md takes an edge that's this near its tile's own for a factory edge.
@@ -328,14 +330,14 @@ test "with --joints factory, the plan is as good, and each sawn joint is hidden 
   seed: u64,
   corners: Corners,
 ) {
-  _ = expect_good_factory_plan(jobs.factory_sample(seed, corners))
+  _ = expect_good_factory_plan(samples.factory_sample(seed, corners))
 }
 
 test "that holds for a run of plans, in some of which hidden joints save tiles" {
   var saved = 0
   for seed in 0..30 {
     for corners in Corners.all {
-      saved += expect_good_factory_plan(jobs.factory_sample(u64(seed), corners))
+      saved += expect_good_factory_plan(samples.factory_sample(u64(seed), corners))
     }
   }
 
@@ -356,7 +358,7 @@ fn expect_model_agrees(sample: Sample) {
 
       cell = (piece.cell.column, piece.cell.row)
       laid = plan.grid.edge_in_room(piece.cell, side)
-      (a, b) = (jobs.spot(laid.from), jobs.spot(laid.to))
+      (a, b) = (samples.spot(laid.from), samples.spot(laid.to))
       strict = job.kind_of(cell, a, b, walls, tolerance - 2 * last_digit)
       lenient = job.kind_of(cell, a, b, joined_walls, tolerance + 2 * last_digit)
       expect Int(lenient) <= Int(found) <= Int(strict)
@@ -368,10 +370,12 @@ test "just the edges that the model says are joints, and just those show" (
   seed: u64,
   corners: Corners,
 ) {
-  expect_model_agrees(jobs.factory_sample(seed, corners))
+  expect_model_agrees(samples.factory_sample(seed, corners))
 }
 
 test "the model agrees on a run of rooms" {
   corners = each(Corners.all)
-  for seed in 0..30 { expect_model_agrees(jobs.factory_sample(u64(seed), corners)) }
+  for seed in 0..30 {
+    expect_model_agrees(samples.factory_sample(u64(seed), corners))
+  }
 }

@@ -1,6 +1,6 @@
 import ./convex { nearest_point }
 import ./geometry { encloses }
-import ./samples { box_mm, ring, ring_mm }
+import ./testing/shapes { box_mm, ring, ring_mm }
 
 // A label of 40 by 20 mm.
 fn fit_on(piece: Shape) -> Fit { fit(piece, vec2(40_000, 20_000)) }

@@ -1,7 +1,7 @@
 import ./geometry { bounds_of, point }
-import ./jobs { Corners, spot }
-import ./model { Laid }
-import ./samples { box_mm, ring, ring_mm }
+import ./testing/model { Laid }
+import ./testing/samples { Corners, spot }
+import ./testing/shapes { box_mm, ring, ring_mm }
 
 fn runs(rows: [(Int, Int, Int)]) -> List<Run> {
   rows.map(((row, first_column, last_column)) => Run { row, first_column, last_column })
@@ -77,7 +77,7 @@ test "the largest room and tile fit the arithmetic" {
 }
 
 test "the pieces cover any floor exactly, apart from grout" (seed: u64, corners: Corners) {
-  sample = jobs.sample(seed, corners)
+  sample = samples.sample(seed, corners)
   job = sample.job()
   layout = lay_out(sample.room, sample.grid)
   var laid = layout.pieces.map(piece => Laid {

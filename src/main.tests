@@ -4,7 +4,7 @@
 // To test that a room gives a plan, save the plan there, and compare `plan_for` with `saved_plan`.
 // `run` is for a command that prints no plan.
 import server/scenarios { CommandResult, run_command, start_command }
-import ./jobs { Corners, Sample }
+import ./testing/samples { Corners, Sample }
 
 const usual_sizes = "--tile 300x300 --grout 3 --kerf 2"
 const no_grout = "--tile 300x300 --grout 0 --kerf 2"
@@ -150,7 +150,7 @@ test "the room and every option reach the plan as they were given" (
   format: Format,
   order: Order,
 ) with scenarios {
-  sample = each(jobs.sample(seed, corners), jobs.factory_sample(seed, corners))
+  sample = each(samples.sample(seed, corners), samples.factory_sample(seed, corners))
   rendered = match format {
     :text => text_report.render(sample.plan(), order)
     :json => json_report.render(sample.plan())

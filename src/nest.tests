@@ -1,7 +1,7 @@
 import ./geometry { Ring, Shape, edge, point }
 import ./grid { Cell }
 import ./layout { Piece }
-import ./samples { box_mm, ring_mm }
+import ./testing/shapes { box_mm, ring_mm }
 
 // Nests the outlines on 300 mm tiles.
 fn plan_for(

@@ -1,5 +1,5 @@
 import ./geometry { Segment }
-import ./samples { box_mm, ring_mm }
+import ./testing/shapes { box_mm, ring_mm }
 
 fn tile() -> Offcut { new_tile(point(300_000, 300_000)) }
 

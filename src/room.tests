@@ -1,4 +1,4 @@
-import ./samples { ring }
+import ./testing/shapes { ring }
 
 const square = "[[0, 0], [100, 0], [100, 100], [0, 100]]"
 

@@ -1,6 +1,6 @@
 import ./geometry { bounds_of, point }
 import ./offcut { new_tile }
-import ./samples { box_mm, ring, ring_mm }
+import ./testing/shapes { box_mm, ring, ring_mm }
 
 fn cuts_for(outline: [Point]) -> List<Cut> {
   cut_out(new_tile(point(300_000, 300_000)), outline, 3000)

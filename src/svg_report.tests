@@ -1,15 +1,15 @@
 import json
 import ./geometry { point }
 import ./grid { Grid }
-import ./jobs { Corners, Sample }
 import ./joints
 import ./json_report { PieceEntry, Report, ShapeEntry, TileEntry }
 import ./layout { lay_out }
-import ./model { Job, Polygon, Spot, contains, is_near_border }
 import ./nest { nest }
 import ./plan { Rules }
 import ./room { Room }
-import ./samples { box_mm, numbers_in, ring_mm }
+import ./testing/model { Job, Polygon, Spot, contains, is_near_border }
+import ./testing/samples { Corners, Sample }
+import ./testing/shapes { box_mm, numbers_in, ring_mm }
 
 test "the page shows y running up, so that no piece is drawn mirrored" {
   view = fitted(bounds_of(box_mm(0, 0, 100, 50)), top: 0, width: 200, height: 200)
@@ -282,16 +282,18 @@ fn expect_same_plan(sample: Sample) {
 }
 
 test "the drawing shows just what the JSON plan says" (seed: u64, corners: Corners) {
-  expect_same_plan(jobs.sample(seed, corners))
-  expect_same_plan(jobs.factory_sample(seed, corners))
+  expect_same_plan(samples.sample(seed, corners))
+  expect_same_plan(samples.factory_sample(seed, corners))
 }
 
 test "that holds for a run of rooms with many holes and turns" {
-  for seed in 0..20 { expect_same_plan(jobs.sample(u64(seed), :drilled)) }
+  for seed in 0..20 { expect_same_plan(samples.sample(u64(seed), :drilled)) }
 }
 
 test "that holds for a run of rooms with covered areas and sawn joints" {
-  for seed in 0..20 { expect_same_plan(jobs.factory_sample(u64(seed), :anywhere)) }
+  for seed in 0..20 {
+    expect_same_plan(samples.factory_sample(u64(seed), :anywhere))
+  }
 }
 
 test "the numbers of 16 strips on one tile don't overlap" {

@@ -1,9 +1,9 @@
 // Reads the text back, line by line, against the JSON plan, which json_report.tests judges.
 import json
-import ./jobs { Corners, Sample }
 import ./json_report { CutEntry, PieceEntry, Report, ShapeEntry }
-import ./model { Job, Spot, offset_from_line, sides, signed_area }
-import ./samples { numbers_in }
+import ./testing/model { Job, Spot, offset_from_line, sides, signed_area }
+import ./testing/samples { Corners, Sample }
+import ./testing/shapes { numbers_in }
 
 // The text gives lengths to 0.1 mm, and areas to 0.01 m².
 const length_rounding: F64 = 0.0501
@@ -210,14 +210,14 @@ fn expect_text(text: Str, order: Order, sample: Sample, report: Report) {
 }
 
 test "the text says just what the JSON plan does" (seed: u64, corners: Corners) {
-  _ = expect_same_plan(jobs.sample(seed, corners))
-  _ = expect_same_plan(jobs.factory_sample(seed, corners))
+  _ = expect_same_plan(samples.sample(seed, corners))
+  _ = expect_same_plan(samples.factory_sample(seed, corners))
 }
 
 test "that holds for every turn, and for notches, hollows and several holes" {
   var pieces = List<PieceEntry>()
   for seed in 0..40 {
-    pieces.append(pieces_of(expect_same_plan(jobs.sample(u64(seed), :drilled))))
+    pieces.append(pieces_of(expect_same_plan(samples.sample(u64(seed), :drilled))))
   }
 
   expect [0, 90, 180, 270].all(turn => pieces.any(piece => piece.turn == turn))
@@ -231,7 +231,7 @@ test "that holds for every turn, and for notches, hollows and several holes" {
 test "that holds for sawn joints on pieces that are turned, trimmed or drilled" {
   var pieces = List<PieceEntry>()
   for seed in 0..40 {
-    pieces.append(pieces_of(expect_same_plan(jobs.factory_sample(u64(seed), :drilled))))
+    pieces.append(pieces_of(expect_same_plan(samples.factory_sample(u64(seed), :drilled))))
   }
 
   pieces.retain(piece => piece.sawn_joints is not none)
@@ -243,7 +243,7 @@ test "that holds for sawn joints on pieces that are turned, trimmed or drilled" 
 test "that holds for pieces that are cut early, even from an offcut and turned" {
   var pieces = List<PieceEntry>()
   for seed in 0..20 {
-    pieces.append(pieces_of(expect_same_plan(jobs.sample(u64(seed), :anywhere))))
+    pieces.append(pieces_of(expect_same_plan(samples.sample(u64(seed), :anywhere))))
   }
 
   pieces.retain(piece => piece.cuts.any(cut => cut.offcut_for is some(next) and next < piece.piece))
@@ -268,16 +268,16 @@ fn expect_marked_in_time(sample: Sample) {
 }
 
 test "by row, all of a tile's marks come before any of it is laid" (seed: u64, corners: Corners) {
-  expect_marked_in_time(each(jobs.sample(seed, corners), jobs.factory_sample(seed, corners)))
+  expect_marked_in_time(each(samples.sample(seed, corners), samples.factory_sample(seed, corners)))
 }
 
 test "that holds for a run of rooms with many holes" {
-  for seed in 0..40 { expect_marked_in_time(jobs.sample(u64(seed), :drilled)) }
+  for seed in 0..40 { expect_marked_in_time(samples.sample(u64(seed), :drilled)) }
 }
 
 // The blade's side is given by a line's direction, so rounding may not take that away.
 fn expect_clear_directions(seed: u64, corners: Corners) {
-  plan = jobs.sample(seed, corners).plan()
+  plan = samples.sample(seed, corners).plan()
   cuts = pieces_of(json.decode<Report>(json_report.render(plan))).flat_map(piece => piece.cuts)
   text = render(plan, :tile)
   lines = text.lines().filter(line => line.contains("Saw (") or line.contains("Notch ("))

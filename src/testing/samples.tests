@@ -1,14 +1,15 @@
-// Makes up awkward rooms and grids for the tests.
+// Makes up awkward rooms and grids for the tests. A Sample is in the program's own terms, and its
+// `job` is the same in the model's.
 import random { Rng }
-import ./geometry { Point, Ring, edge, point }
-import ./grid { Grid }
-import ./joints
-import ./layout { lay_out }
+import ../geometry { Point, Ring, edge, point }
+import ../grid { Grid }
+import ../joints
+import ../layout { lay_out }
+import ../nest { nest }
+import ../placement { Turn }
+import ../plan { Plan, Rules }
+import ../room { Room }
 import ./model { Job, Spot }
-import ./nest { nest }
-import ./placement { Turn }
-import ./plan { Plan, Rules }
-import ./room { Room }
 
 // Corners on a coarse lattice often fall exactly on the tiles' edges and corners. Nudged ones miss
 // them by about the size of a rounding error, and chipped ones by enough to leave crumbs and

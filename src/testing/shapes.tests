@@ -1,5 +1,5 @@
 // Builds shapes for the tests, and picks the numbers out of what the program prints.
-import ./geometry { Ring, point }
+import ../geometry { Ring, point }
 
 // Makes a ring from corners in micrometres.
 pub fn ring(corners: [(Int, Int)]) -> Ring { corners.map(((x, y)) => point(x, y)) }
