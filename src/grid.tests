@@ -1,5 +1,6 @@
 import random
-import ./testing/model { Job, tolerance }
+import ./testing/job { Job }
+import ./testing/model { tolerance }
 import ./testing/samples { spot }
 
 // The random rooms are small, so they would hide an angle that's slightly off.

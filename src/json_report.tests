@@ -1,9 +1,10 @@
 // Judges what the program prints, as an installer would find it: at the saw, and then on the floor.
 import ./geometry
 import ./room { Room }
-import ./testing/model {
-  EdgeKind, Job, Laid, Polygon, Spot, contains, is_near_border, sides, tolerance,
-}
+import ./testing/cover_judge { Laid, expect_exact_cover }
+import ./testing/job { Job }
+import ./testing/joint_judge { EdgeKind, are_near_one_side, kind_of, straight_walls }
+import ./testing/model { Polygon, Spot, contains, is_near_border, sides, tolerance }
 import ./testing/samples { Corners, Sample }
 import ./text_report
 
@@ -220,7 +221,7 @@ fn expect_good_plan(sample: Sample) {
   report = report_for(sample)
   expect_right_numbers(report)
   expect_numbered_in_order(job, report)
-  job.expect_exact_cover(laid_out(job, report))
+  expect_exact_cover(job, laid_out(job, report))
   for tile in report.cut_tiles {
     expect_sawable(job, tile, kerf)
     for piece in tile.pieces {
@@ -281,18 +282,18 @@ fn pieces_of(report: Report) -> List<PieceEntry> { report.cut_tiles.flat_map(til
 // answers differ, the plan may go by either.
 fn expect_sawn_joints_hidden(job: Job, report: Report) {
   tile: Polygon = [(0, 0), (job.width, 0), (job.width, job.height), (0, job.height)]
-  (walls, joined_walls) = (job.straight_walls(0), job.straight_walls(2 * last_digit))
+  (walls, joined_walls) = (straight_walls(job, 0), straight_walls(job, 2 * last_digit))
   for piece in pieces_of(report) {
     cell = (piece.column, piece.row)
     on_floor = sides(piece.on_floor.outline)
     var unmatched = (piece.sawn_joints else []).reversed()
     expect piece.sawn_joints is none or not unmatched.is_empty()
     for index, (from, to) in sides(piece.on_tile.outline) {
-      if model.are_near_one_side([from, to], sides(tile), factory_reach) { continue }
+      if are_near_one_side([from, to], sides(tile), factory_reach) { continue }
 
       (a, b) = on_floor[index]
-      strict = job.kind_of(cell, a, b, walls, tolerance - 2 * last_digit)
-      lenient = job.kind_of(cell, a, b, joined_walls, tolerance + 2 * last_digit)
+      strict = kind_of(job, cell, a, b, walls, tolerance - 2 * last_digit)
+      lenient = kind_of(job, cell, a, b, joined_walls, tolerance + 2 * last_digit)
       expect lenient != :shows
       if unmatched.last() is some(listed) and listed == [from, to] {
         expect strict != :no_joint
@@ -347,7 +348,7 @@ test "that holds for a run of plans, in some of which hidden joints save tiles" 
 // The plan can't show an edge that was taken to show when it's hidden, since that only wastes tile.
 fn expect_model_agrees(sample: Sample) {
   (job, plan) = (sample.job(), sample.plan())
-  (walls, joined_walls) = (job.straight_walls(0), job.straight_walls(2 * last_digit))
+  (walls, joined_walls) = (straight_walls(job, 0), straight_walls(job, 2 * last_digit))
   by_piece = plan.joints else panic("the sample asks for factory edges")
   for index, piece in plan.layout.pieces {
     for side in geometry.edges(piece.shape.outline) {
@@ -359,8 +360,8 @@ fn expect_model_agrees(sample: Sample) {
       cell = (piece.cell.column, piece.cell.row)
       laid = plan.grid.edge_in_room(piece.cell, side)
       (a, b) = (samples.spot(laid.from), samples.spot(laid.to))
-      strict = job.kind_of(cell, a, b, walls, tolerance - 2 * last_digit)
-      lenient = job.kind_of(cell, a, b, joined_walls, tolerance + 2 * last_digit)
+      strict = kind_of(job, cell, a, b, walls, tolerance - 2 * last_digit)
+      lenient = kind_of(job, cell, a, b, joined_walls, tolerance + 2 * last_digit)
       expect Int(lenient) <= Int(found) <= Int(strict)
     }
   }

@@ -1,5 +1,5 @@
 import ./geometry { bounds_of, point }
-import ./testing/model { Laid }
+import ./testing/cover_judge { Laid, expect_exact_cover }
 import ./testing/samples { Corners, spot }
 import ./testing/shapes { box_mm, ring, ring_mm }
 
@@ -93,5 +93,5 @@ test "the pieces cover any floor exactly, apart from grout" (seed: u64, corners:
     }
   }
 
-  job.expect_exact_cover(laid)
+  expect_exact_cover(job, laid)
 }

@@ -7,7 +7,8 @@ import ./layout { lay_out }
 import ./nest { nest }
 import ./plan { Rules }
 import ./room { Room }
-import ./testing/model { Job, Polygon, Spot, contains, is_near_border }
+import ./testing/job { Job }
+import ./testing/model { Polygon, Spot, contains, is_near_border }
 import ./testing/samples { Corners, Sample }
 import ./testing/shapes { box_mm, numbers_in, ring_mm }
 

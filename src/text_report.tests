@@ -1,7 +1,8 @@
 // Reads the text back, line by line, against the JSON plan, which json_report.tests judges.
 import json
 import ./json_report { CutEntry, PieceEntry, Report, ShapeEntry }
-import ./testing/model { Job, Spot, offset_from_line, sides, signed_area }
+import ./testing/job { Job }
+import ./testing/model { Spot, offset_from_line, sides, signed_area }
 import ./testing/samples { Corners, Sample }
 import ./testing/shapes { numbers_in }
 

@@ -9,7 +9,8 @@ import ../nest { nest }
 import ../placement { Turn }
 import ../plan { Plan, Rules }
 import ../room { Room }
-import ./model { Job, Spot }
+import ./job { Job }
+import ./model { Spot }
 
 // Corners on a coarse lattice often fall exactly on the tiles' edges and corners. Nudged ones miss
 // them by about the size of a rounding error, and chipped ones by enough to leave crumbs and
