@@ -1,23 +1,19 @@
 // Judges what the program prints, as an installer would find it: at the saw, and then on the floor.
 import ./geometry
 import ./room { Room }
-import ./testing/cover_judge { Laid, expect_exact_cover }
+import ./testing/cover_judge { Laid, expect_exact_cover, whole_tiles }
 import ./testing/job { Job }
 import ./testing/joint_judge { EdgeKind, are_near_one_side, kind_of, straight_walls }
 import ./testing/model { Polygon, Spot, contains, is_near_border, sides, tolerance }
+import ./testing/printed { last_digit, pieces_of, report_of, rings_of }
 import ./testing/samples { Corners, Sample }
 import ./text_report
 
 // The model's own rounding. The kerf gets no more leeway than this.
 const float_error: F64 = 1e-6
 
-// A path's ends are rounded to this, which can move a needle's tip much farther along the needle.
-const last_digit: F64 = 0.001
-
 // A notch has no stop if the blade would bite less than this into the piece without one.
 const least_bite: F64 = 0.004
-
-fn rings_of(shape: ShapeEntry) -> List<Polygon> { [shape.outline] + shape.holes }
 
 fn expect_right_numbers(report: Report) {
   var tiles = report.cut_tiles.map(tile => tile.tile)
@@ -26,7 +22,7 @@ fn expect_right_numbers(report: Report) {
   }
 
   expect tiles == List.filled_by(report.tile_count, index => index + 1)
-  pieces = report.cut_tiles.flat_map(tile => tile.pieces.map(piece => piece.piece))
+  pieces = pieces_of(report).map(piece => piece.piece)
   expect pieces.sorted() == List.filled_by(pieces.size, index => index + 1)
 }
 
@@ -56,17 +52,13 @@ fn expect_numbered_in_order(job: Job, report: Report) {
 }
 
 fn laid_out(job: Job, report: Report) -> List<Laid> {
-  var laid = report.cut_tiles.flat_map(tile => tile.pieces.map(piece => {
+  pieces = pieces_of(report).map(piece => {
     Laid { cell: (piece.column, piece.row), rings: rings_of(piece.on_floor) }
-  }))
+  })
 
-  for run in report.whole_tiles {
-    for column in run.first_column..=run.last_column {
-      laid.push(Laid { cell: (column, run.row), rings: [job.tile_at((column, run.row))] })
-    }
-  }
-
-  laid
+  whole =
+    report.whole_tiles.flat_map(run => whole_tiles(job, run.row, run.first_column, run.last_column))
+  pieces + whole
 }
 
 // Turning the sawn piece as the plan says, face up, has to give the piece that the floor needs.
@@ -161,9 +153,8 @@ fn lies_on(outline: Polygon, stock: Polygon) -> Bool {
 
 // Follows the plan with a model saw, which keeps only the offcuts that the plan says to keep.
 fn expect_sawable(job: Job, tile: TileEntry, kerf: F64) {
-  new_tile: Polygon = [(0, 0), (job.width, 0), (job.width, job.height), (0, job.height)]
   var shelf = Map<(Int?, Int), Polygon>()
-  shelf[(none, tile.pieces[0].piece)] = new_tile
+  shelf[(none, tile.pieces[0].piece)] = job.new_tile()
   for at, piece in tile.pieces {
     var stock = shelf.swap_remove((piece.from_offcut_of, piece.piece)) else panic("no such offcut")
     for cut in piece.cuts {
@@ -185,6 +176,7 @@ fn expect_sawable(job: Job, tile: TileEntry, kerf: F64) {
         }
       }
 
+      // A path's ends are rounded, which can move a needle's tip much farther along the needle.
       var offcut = copy stock
       for index in 1..cut.path.size {
         offcut = model.left_part(offcut, cut.path[index], cut.path[index - 1], kerf - last_digit)
@@ -214,11 +206,9 @@ fn expect_sawable(job: Job, tile: TileEntry, kerf: F64) {
   expect shelf.is_empty()
 }
 
-fn report_for(sample: Sample) -> Report { json.decode<Report>(render(sample.plan())) }
-
 fn expect_good_plan(sample: Sample) {
   (job, kerf) = (sample.job(), F64(sample.rules.kerf) / 1000)
-  report = report_for(sample)
+  report = report_of(sample.plan())
   expect_right_numbers(report)
   expect_numbered_in_order(job, report)
   expect_exact_cover(job, laid_out(job, report))
@@ -263,7 +253,7 @@ test "plans are good for blades so thin that a stop's rounding matters" {
 fn expect_sawable_by_row(sample: Sample) {
   text = text_report.render(sample.plan(), :floor)
   listed = text.lines().filter_map(line => (try line.strip_prefix("  Piece ")).cut(',').0.to_int())
-  for tile in report_for(sample).cut_tiles {
+  for tile in report_of(sample.plan()).cut_tiles {
     pieces = tile.pieces.sorted_by(piece => listed.find(piece.piece) else panic("it isn't listed"))
     expect_sawable(sample.job(), TileEntry { ..tile, pieces }, F64(sample.rules.kerf) / 1000)
   }
@@ -276,12 +266,9 @@ test "any plan can be sawn as --order floor lists it" (seed: u64, corners: Corne
 // README.md takes an edge that's this near its tile's own for a factory edge.
 const factory_reach: F64 = 0.0035
 
-fn pieces_of(report: Report) -> List<PieceEntry> { report.cut_tiles.flat_map(tile => tile.pieces) }
-
 // The model judges each edge twice, a rounding error to either side of the tolerance. Where the
 // answers differ, the plan may go by either.
 fn expect_sawn_joints_hidden(job: Job, report: Report) {
-  tile: Polygon = [(0, 0), (job.width, 0), (job.width, job.height), (0, job.height)]
   (walls, joined_walls) = (straight_walls(job, 0), straight_walls(job, 2 * last_digit))
   for piece in pieces_of(report) {
     cell = (piece.column, piece.row)
@@ -289,7 +276,7 @@ fn expect_sawn_joints_hidden(job: Job, report: Report) {
     var unmatched = (piece.sawn_joints else []).reversed()
     expect piece.sawn_joints is none or not unmatched.is_empty()
     for index, (from, to) in sides(piece.on_tile.outline) {
-      if are_near_one_side([from, to], sides(tile), factory_reach) { continue }
+      if are_near_one_side([from, to], sides(job.new_tile()), factory_reach) { continue }
 
       (a, b) = on_floor[index]
       strict = kind_of(job, cell, a, b, walls, tolerance - 2 * last_digit)
@@ -317,12 +304,12 @@ fn places(report: Report) -> List<(Int, Int, ShapeEntry)> {
 // Returns how many tiles the skirting and the covered areas save.
 fn expect_good_factory_plan(sample: Sample) -> Int {
   expect_good_plan(sample)
-  report = report_for(sample)
+  report = report_of(sample.plan())
   expect_sawn_joints_hidden(sample.job(), report)
-  expect places(report) == places(report_for(Sample { ..sample, skirting: none }))
+  expect places(report) == places(report_of(Sample { ..sample, skirting: none }.plan()))
 
   floor = sample.room.floor
-  bare = report_for(Sample { ..sample, room: Room(floor.outline, floor.holes), skirting: 0 })
+  bare = report_of(Sample { ..sample, room: Room(floor.outline, floor.holes), skirting: 0 }.plan())
   expect report.tile_count <= bare.tile_count
   bare.tile_count - report.tile_count
 }

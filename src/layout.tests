@@ -1,5 +1,5 @@
 import ./geometry { bounds_of, point }
-import ./testing/cover_judge { Laid, expect_exact_cover }
+import ./testing/cover_judge { Laid, expect_exact_cover, whole_tiles }
 import ./testing/samples { Corners, spot }
 import ./testing/shapes { box_mm, ring, ring_mm }
 
@@ -80,18 +80,13 @@ test "the pieces cover any floor exactly, apart from grout" (seed: u64, corners:
   sample = samples.sample(seed, corners)
   job = sample.job()
   layout = lay_out(sample.room, sample.grid)
-  var laid = layout.pieces.map(piece => Laid {
+  pieces = layout.pieces.map(piece => Laid {
     cell: (piece.cell.column, piece.cell.row),
     rings: piece.shape.rings().map(corners_here => {
       corners_here.map(p => spot(sample.grid.to_room(piece.cell, p)))
     }),
   })
 
-  for run in layout.runs {
-    for column in run.first_column..=run.last_column {
-      laid.push(Laid { cell: (column, run.row), rings: [job.tile_at((column, run.row))] })
-    }
-  }
-
-  expect_exact_cover(job, laid)
+  whole = layout.runs.flat_map(run => whole_tiles(job, run.row, run.first_column, run.last_column))
+  expect_exact_cover(job, pieces + whole)
 }

@@ -1,16 +1,17 @@
-import json
 import ./geometry { point }
 import ./grid { Grid }
 import ./joints
-import ./json_report { PieceEntry, Report, ShapeEntry, TileEntry }
+import ./json_report { PieceEntry, Report, TileEntry }
 import ./layout { lay_out }
 import ./nest { nest }
 import ./plan { Rules }
 import ./room { Room }
+import ./testing/cover_judge { whole_tiles }
 import ./testing/job { Job }
 import ./testing/model { Polygon, Spot, contains, is_near_border }
+import ./testing/printed { last_digit, numbers_in, pieces_of, report_of, rings_of }
 import ./testing/samples { Corners, Sample }
-import ./testing/shapes { box_mm, numbers_in, ring_mm }
+import ./testing/shapes { box_mm, ring_mm }
 
 test "the page shows y running up, so that no piece is drawn mirrored" {
   view = fitted(bounds_of(box_mm(0, 0, 100, 50)), top: 0, width: 200, height: 200)
@@ -55,9 +56,6 @@ test "covered areas and sawn joints are drawn, unless any edge may lie at a join
 // The rest of this file reads the drawing back against the JSON plan, which json_report.tests
 // judges. Places on the page are rounded to 0.01 pixels, and so are those that give its scale.
 const pixel_rounding: F64 = 0.03
-
-// The JSON plan is rounded to this many millimetres.
-const last_digit: F64 = 0.001
 
 data Outline { rings: List<Polygon>, fill: Text, line_width: F64 }
 
@@ -212,8 +210,6 @@ fn Panel.expect_legible(self, piece_count: Int) {
   expect_apart(legible)
 }
 
-fn rings_of(entry: ShapeEntry) -> List<Polygon> { [entry.outline] + entry.holes }
-
 fn sawn_on_floor(piece: PieceEntry) -> List<Polygon> {
   (piece.sawn_joints else []).map(ends => ends.map(end => {
     piece.on_floor.outline[piece.on_tile.outline.find(end) else panic("an edge ends at a corner")]
@@ -222,16 +218,11 @@ fn sawn_on_floor(piece: PieceEntry) -> List<Polygon> {
 
 fn expect_floor_drawn(panel: Panel, job: Job, report: Report) {
   expect panel.title.starts_with("Tiles needed: {report.tile_count} (")
-  var shapes: List<List<Polygon>> = [job.rings]
-  for run in report.whole_tiles {
-    for column in run.first_column..=run.last_column {
-      shapes.push([job.tile_at((column, run.row))])
-    }
-  }
-
-  pieces = report.cut_tiles.flat_map(tile => tile.pieces)
+  whole =
+    report.whole_tiles.flat_map(run => whole_tiles(job, run.row, run.first_column, run.last_column))
+  pieces = pieces_of(report)
   panel.expect_shapes(
-    shapes + pieces.map(piece => rings_of(piece.on_floor)),
+    [job.rings] + whole.map(tile => tile.rings) + pieces.map(piece => rings_of(piece.on_floor)),
     job.covered + pieces.flat_map(piece => sawn_on_floor(piece)),
   )
   panel.expect_numbers(pieces)
@@ -239,7 +230,7 @@ fn expect_floor_drawn(panel: Panel, job: Job, report: Report) {
 
 fn expect_tile_drawn(panel: Panel, job: Job, tile: TileEntry) {
   expect panel.title == "Tile {tile.tile}"
-  blank: List<Polygon> = [[(0, 0), (job.width, 0), (job.width, job.height), (0, job.height)]]
+  blank: List<Polygon> = [job.new_tile()]
   panel.expect_shapes(
     [blank] + tile.pieces.map(piece => rings_of(piece.on_tile)),
     tile.pieces.flat_map(piece => piece.sawn_joints else []),
@@ -270,7 +261,7 @@ fn expect_all_visible(panels: [Panel], svg: Str) {
 
 fn expect_same_plan(sample: Sample) {
   plan = sample.plan()
-  (job, report) = (sample.job(), json.decode<Report>(json_report.render(plan)))
+  (job, report) = (sample.job(), report_of(plan))
   svg = render(plan, sample.room)
   panels = read_panels(svg)
   expect panels.size == 1 + report.cut_tiles.size

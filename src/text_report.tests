@@ -1,10 +1,9 @@
 // Reads the text back, line by line, against the JSON plan, which json_report.tests judges.
-import json
 import ./json_report { CutEntry, PieceEntry, Report, ShapeEntry }
 import ./testing/job { Job }
 import ./testing/model { Spot, offset_from_line, sides, signed_area }
+import ./testing/printed { numbers_in, pieces_of, report_of }
 import ./testing/samples { Corners, Sample }
-import ./testing/shapes { numbers_in }
 
 // The text gives lengths to 0.1 mm, and areas to 0.01 m².
 const length_rounding: F64 = 0.0501
@@ -149,8 +148,6 @@ fn Reader.expect_with_sources(
   sawn.add(number)
 }
 
-fn pieces_of(report: Report) -> List<PieceEntry> { report.cut_tiles.flat_map(tile => tile.pieces) }
-
 fn area(shape: ShapeEntry) -> F64 {
   signed_area(shape.outline).abs() - shape.holes.sum(hole => signed_area(hole).abs())
 }
@@ -170,7 +167,7 @@ fn Reader.expect_summary(edit self, job: Job, report: Report) {
 // Returns the JSON plan that the text was compared with, in both orders.
 fn expect_same_plan(sample: Sample) -> Report {
   plan = sample.plan()
-  report = json.decode<Report>(json_report.render(plan))
+  report = report_of(plan)
   for order in Order.all { expect_text(render(plan, order), order, sample, report) }
   report
 }
@@ -279,7 +276,7 @@ test "that holds for a run of rooms with many holes" {
 // The blade's side is given by a line's direction, so rounding may not take that away.
 fn expect_clear_directions(seed: u64, corners: Corners) {
   plan = samples.sample(seed, corners).plan()
-  cuts = pieces_of(json.decode<Report>(json_report.render(plan))).flat_map(piece => piece.cuts)
+  cuts = pieces_of(report_of(plan)).flat_map(piece => piece.cuts)
   text = render(plan, :tile)
   lines = text.lines().filter(line => line.contains("Saw (") or line.contains("Notch ("))
   expect lines.size == cuts.size

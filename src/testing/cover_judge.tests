@@ -8,6 +8,15 @@ import ./model {
 // A whole tile or a piece where it lies in the room, with its outline first and then its holes.
 pub data Laid { cell: (Int, Int), rings: List<Polygon> }
 
+pub fn whole_tiles(job: Job, row: Int, first_column: Int, last_column: Int) -> List<Laid> {
+  var laid = List<Laid>()
+  for column in first_column..=last_column {
+    laid.push(Laid { cell: (column, row), rings: [job.tile_at((column, row))] })
+  }
+
+  laid
+}
+
 // Expects each cell to hold as much tile as it has floor, and sample points all over each cell to
 // be covered once if they are floor and not grout, and otherwise not at all.
 pub fn expect_exact_cover(job: Job, laid: [Laid]) {

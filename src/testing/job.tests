@@ -34,3 +34,6 @@ pub fn Job.tile_at(self, cell: (Int, Int)) -> Polygon {
     .map(p => turned(p, @degrees))
     .map(((x, y)) => (x + @start.0, y + @start.1))
 }
+
+// Returns the corners of a tile at the saw, before it's cut.
+pub fn Job.new_tile(self) -> Polygon { [(0, 0), (@width, 0), (@width, @height), (0, @height)] }
