@@ -53,7 +53,7 @@ test "covered areas and sawn joints are drawn, unless any edge may lie at a join
   expect render(plain, room) == render(plain, Room(room.floor.outline, []))
 }
 
-// The rest of this file reads the drawing back against the JSON plan, which json_report.tests
+// The rest of this file reads the drawing back against the JSON plan, which whole_plan.tests
 // judges. Places on the page are rounded to 0.01 pixels, and so are those that give its scale.
 const pixel_rounding: F64 = 0.03
 

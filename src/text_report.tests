@@ -1,4 +1,4 @@
-// Reads the text back, line by line, against the JSON plan, which json_report.tests judges.
+// Reads the text back, line by line, against the JSON plan, which whole_plan.tests judges.
 import ./json_report { CutEntry, PieceEntry, Report, ShapeEntry }
 import ./testing/job { Job }
 import ./testing/model { Spot, offset_from_line, sides, signed_area }

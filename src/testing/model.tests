@@ -7,6 +7,9 @@ pub type Polygon = List<Spot>
 // How far README.md lets a piece's edge be from its true place.
 pub const tolerance: F64 = 0.01
 
+// The model's own rounding. The kerf gets no more leeway than this.
+pub const float_error: F64 = 1e-6
+
 pub fn sides(polygon: [Spot]) -> List<(Spot, Spot)> {
   List.filled_by(polygon.size, i => (polygon[i], polygon[(i + 1) % polygon.size]))
 }
