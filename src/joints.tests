@@ -1,6 +1,8 @@
 import ./geometry { Ring, point, rectangle }
 import ./grid { Cell }
 import ./layout { lay_out }
+import ./testing/joint_judge { EdgeKind, JointJudge }
+import ./testing/samples { Corners, Sample }
 import ./testing/shapes { box_mm, ring, ring_mm }
 import ./units { point_text }
 
@@ -154,4 +156,38 @@ test "an edge shows where it crosses a hollow, although its ends and its middle 
 test "a hollow may touch the edge" {
   expect is_hidden_by([area_with([(200, 90), (303, 40), (200, 10)])])
   expect is_hidden_by([area_with([(200, 90), (303, 90), (303, 10), (200, 10)])])
+}
+
+// A printed plan doesn't tell if an edge was taken to show when it's hidden, since that only wastes
+// tile. So this judges what was found, edge by edge.
+fn expect_model_agrees(sample: Sample) {
+  (judge, plan) = (JointJudge(sample.job()), sample.plan())
+  by_piece = plan.joints else panic("the sample asks for factory edges")
+  for index, piece in plan.layout.pieces {
+    for side in edges(piece.shape.outline) {
+      found: EdgeKind = match by_piece[index].first_where(joint => joint.edge == side) {
+        some(joint) => if joint.shows { :shows } else { :hidden }
+        none => :no_joint
+      }
+
+      cell = (piece.cell.column, piece.cell.row)
+      laid = plan.grid.edge_in_room(piece.cell, side)
+      (a, b) = (samples.spot(laid.from), samples.spot(laid.to))
+      expect judge.verdict(cell, a, b).allows(found)
+    }
+  }
+}
+
+test "just the edges that the model says are joints, and just those show" (
+  seed: u64,
+  corners: Corners,
+) {
+  expect_model_agrees(samples.factory_sample(seed, corners))
+}
+
+test "the model agrees on a run of rooms" {
+  corners = each(Corners.all)
+  for seed in 0..30 {
+    expect_model_agrees(samples.factory_sample(u64(seed), corners))
+  }
 }

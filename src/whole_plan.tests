@@ -1,14 +1,13 @@
 // Judges the whole plan, as an installer would find it: at the saw, and then on the floor. It's
 // read from the JSON, and the text's and the drawing's own tests compare them with that.
-import ./geometry
 import ./json_report { PieceEntry, Report, ShapeEntry, TileEntry }
 import ./room { Room }
 import ./testing/cover_judge { Laid, expect_exact_cover, whole_tiles }
 import ./testing/job { Job }
-import ./testing/joint_judge { EdgeKind, are_near_one_side, kind_of, straight_walls }
-import ./testing/model { Polygon, contains, float_error, is_near_border, sides, tolerance }
+import ./testing/joint_judge { expect_sawn_joints_hidden }
+import ./testing/model { Polygon, contains, float_error, is_near_border, tolerance }
 import ./testing/numbering_judge { expect_numbered_in_order, expect_right_numbers }
-import ./testing/printed { last_digit, pieces_of, report_of, rings_of }
+import ./testing/printed { pieces_of, report_of, rings_of }
 import ./testing/samples { Corners, Sample }
 import ./testing/saw_judge { expect_sawable }
 import ./text_report
@@ -98,37 +97,6 @@ test "any plan can be sawn as --order floor lists it" (seed: u64, corners: Corne
   expect_sawable_by_row(each(samples.sample(seed, corners), samples.factory_sample(seed, corners)))
 }
 
-// README.md takes an edge that's this near its tile's own for a factory edge.
-const factory_reach: F64 = 0.0035
-
-// The model judges each edge twice, a rounding error to either side of the tolerance. Where the
-// answers differ, the plan may go by either.
-fn expect_sawn_joints_hidden(job: Job, report: Report) {
-  (walls, joined_walls) = (straight_walls(job, 0), straight_walls(job, 2 * last_digit))
-  for piece in pieces_of(report) {
-    cell = (piece.column, piece.row)
-    on_floor = sides(piece.on_floor.outline)
-    var unmatched = (piece.sawn_joints else []).reversed()
-    expect piece.sawn_joints is none or not unmatched.is_empty()
-    for index, (from, to) in sides(piece.on_tile.outline) {
-      if are_near_one_side([from, to], sides(job.new_tile()), factory_reach) { continue }
-
-      (a, b) = on_floor[index]
-      strict = kind_of(job, cell, a, b, walls, tolerance - 2 * last_digit)
-      lenient = kind_of(job, cell, a, b, joined_walls, tolerance + 2 * last_digit)
-      expect lenient != :shows
-      if unmatched.last() is some(listed) and listed == [from, to] {
-        expect strict != :no_joint
-        _ = unmatched.pop()
-      } else {
-        expect lenient == :no_joint
-      }
-    }
-
-    expect unmatched.is_empty()
-  }
-}
-
 // Returns each piece's place and shape on the floor, in the order of their numbers.
 fn places(report: Report) -> List<(Int, Int, ShapeEntry)> {
   pieces_of(report)
@@ -165,40 +133,4 @@ test "that holds for a run of plans, in some of which hidden joints save tiles" 
   }
 
   expect saved > 0
-}
-
-// The plan can't show an edge that was taken to show when it's hidden, since that only wastes tile.
-fn expect_model_agrees(sample: Sample) {
-  (job, plan) = (sample.job(), sample.plan())
-  (walls, joined_walls) = (straight_walls(job, 0), straight_walls(job, 2 * last_digit))
-  by_piece = plan.joints else panic("the sample asks for factory edges")
-  for index, piece in plan.layout.pieces {
-    for side in geometry.edges(piece.shape.outline) {
-      found: EdgeKind = match by_piece[index].first_where(joint => joint.edge == side) {
-        some(joint) => if joint.shows { :shows } else { :hidden }
-        none => :no_joint
-      }
-
-      cell = (piece.cell.column, piece.cell.row)
-      laid = plan.grid.edge_in_room(piece.cell, side)
-      (a, b) = (samples.spot(laid.from), samples.spot(laid.to))
-      strict = kind_of(job, cell, a, b, walls, tolerance - 2 * last_digit)
-      lenient = kind_of(job, cell, a, b, joined_walls, tolerance + 2 * last_digit)
-      expect Int(lenient) <= Int(found) <= Int(strict)
-    }
-  }
-}
-
-test "just the edges that the model says are joints, and just those show" (
-  seed: u64,
-  corners: Corners,
-) {
-  expect_model_agrees(samples.factory_sample(seed, corners))
-}
-
-test "the model agrees on a run of rooms" {
-  corners = each(Corners.all)
-  for seed in 0..30 {
-    expect_model_agrees(samples.factory_sample(u64(seed), corners))
-  }
 }
