@@ -185,7 +185,7 @@ test "just the edges that the model says are joints, and just those show" (
   expect_model_agrees(samples.factory_sample(seed, corners))
 }
 
-test "the model agrees on a run of rooms" {
+test "the model agrees on which edges are joints and which show, in a run of rooms" {
   corners = each(Corners.all)
   for seed in 0..30 {
     expect_model_agrees(samples.factory_sample(u64(seed), corners))

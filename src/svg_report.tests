@@ -278,11 +278,11 @@ test "the drawing shows just what the JSON plan says" (seed: u64, corners: Corne
   expect_same_plan(samples.factory_sample(seed, corners))
 }
 
-test "that holds for a run of rooms with many holes and turns" {
+test "the drawing matches the JSON in a run of rooms with many holes and turns" {
   for seed in 0..20 { expect_same_plan(samples.sample(u64(seed), :drilled)) }
 }
 
-test "that holds for a run of rooms with covered areas and sawn joints" {
+test "the drawing matches the JSON in a run of rooms with covered areas and sawn joints" {
   for seed in 0..20 {
     expect_same_plan(samples.factory_sample(u64(seed), :anywhere))
   }
@@ -296,7 +296,7 @@ test "the numbers of 16 strips on one tile don't overlap" {
   for panel in panels { expect_apart(panel.captions) }
 }
 
-test "nor do thin strips' numbers and turn marks, even with no kerf between them" {
+test "thin strips' numbers and turn marks don't overlap, even with no kerf between them" {
   width = each(1200, 3000, 20_000)
   room = Room(rectangle(point(303_000 + width, 303_000 * 8 + width)), [])
   grid = Grid { width: 300_000, height: 300_000, grout: 3000 }
@@ -306,7 +306,7 @@ test "nor do thin strips' numbers and turn marks, even with no kerf between them
   for panel in read_panels(render(sample.plan(), room)) { expect_apart(panel.captions) }
 }
 
-test "nor do the numbers on a floor so long that its tiles are far under a pixel" {
+test "numbers don't overlap on a floor so long that its tiles are far under a pixel" {
   // All but the first 2 m of the floor lies in a grout joint, and takes no tile.
   outline = ring_mm([(0, 60), (2000, 60), (2000, 101), (9_000_000, 101), (2000, 102), (0, 140)])
   (room, grid) = (Room(outline, []), Grid { width: 100_000, height: 100_000, grout: 3000 })

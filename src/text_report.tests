@@ -212,7 +212,7 @@ test "the text says just what the JSON plan does" (seed: u64, corners: Corners) 
   _ = expect_same_plan(samples.factory_sample(seed, corners))
 }
 
-test "that holds for every turn, and for notches, hollows and several holes" {
+test "the text matches the JSON for every turn, and for notches, hollows and several holes" {
   var pieces = List<PieceEntry>()
   for seed in 0..40 {
     pieces.append(pieces_of(expect_same_plan(samples.sample(u64(seed), :drilled))))
@@ -226,7 +226,7 @@ test "that holds for every turn, and for notches, hollows and several holes" {
   expect pieces.any(piece => piece.cuts.any(cut => has_long_stop(cut)))
 }
 
-test "that holds for sawn joints on pieces that are turned, trimmed or drilled" {
+test "the text matches the JSON for sawn joints on pieces that are turned, trimmed or drilled" {
   var pieces = List<PieceEntry>()
   for seed in 0..40 {
     pieces.append(pieces_of(expect_same_plan(samples.factory_sample(u64(seed), :drilled))))
@@ -238,7 +238,7 @@ test "that holds for sawn joints on pieces that are turned, trimmed or drilled" 
   expect pieces.any(piece => not piece.on_tile.holes.is_empty())
 }
 
-test "that holds for pieces that are cut early, even from an offcut and turned" {
+test "the text matches the JSON for pieces that are cut early, even from an offcut and turned" {
   var pieces = List<PieceEntry>()
   for seed in 0..20 {
     pieces.append(pieces_of(expect_same_plan(samples.sample(u64(seed), :anywhere))))
@@ -269,7 +269,7 @@ test "by row, all of a tile's marks come before any of it is laid" (seed: u64, c
   expect_marked_in_time(each(samples.sample(seed, corners), samples.factory_sample(seed, corners)))
 }
 
-test "that holds for a run of rooms with many holes" {
+test "by row, a tile is marked before it's laid in a run of rooms with many holes" {
   for seed in 0..40 { expect_marked_in_time(samples.sample(u64(seed), :drilled)) }
 }
 
@@ -299,7 +299,7 @@ test "a cut in the text shows which way to saw" (seed: u64, corners: Corners) {
   expect_clear_directions(seed, corners)
 }
 
-test "that holds for chips, crumbs and mosaic tiles" {
+test "a cut in the text shows which way to saw on chips, crumbs and mosaic tiles" {
   for seed in 0..40 {
     for corners in [Corners.nudged, :chipped, :mosaic] {
       expect_clear_directions(u64(seed), corners)

@@ -124,7 +124,7 @@ test "with --joints factory, the plan is as good, and each sawn joint is hidden 
   _ = expect_good_factory_plan(samples.factory_sample(seed, corners))
 }
 
-test "that holds for a run of plans, in some of which hidden joints save tiles" {
+test "a run of plans with --joints factory is good, and hidden joints save tiles in some" {
   var saved = 0
   for seed in 0..30 {
     for corners in Corners.all {
