@@ -6,7 +6,7 @@ import ./convex { spot }
 import ./geometry { Bounds, Point, Segment, Shape, bounds_of, rectangle }
 import ./grid { Cell }
 import ./label_fit
-import ./plan { Plan, piece_number }
+import ./plan { Plan, Step, piece_number }
 import ./room { Room }
 import ./text_report { headline }
 
@@ -18,13 +18,40 @@ const floor_height: F64 = 720
 const tile_side: F64 = 142
 const tile_spacing: F64 = 20
 
+// On the floor, a number's font size is a quarter of the tile's shorter side, up to this many
+// pixels.
+const largest_floor_font: F64 = 13
+const font_sizes_per_tile: F64 = 4
+
+// The floor's lines shrink with its numbers. This many of each are as wide as the font size.
+const walls_per_font_size: F64 = 4
+const sawn_edges_per_font_size: F64 = 5
+const area_borders_per_font_size: F64 = 10
+const outlines_per_font_size: F64 = 30
+
+// On a cut tile, they're a fixed number of pixels.
+const tile_number_font: F64 = 11
+const turn_mark_font: F64 = 8
+const tile_sawn_edge_width: F64 = 2
+const tile_outline_width: F64 = 0.5
+
+// At this scale, a label fits on any piece that's as thick as its outline. So README.md's limit for
+// slivers rests on this, `font_sizes_per_tile`, `outlines_per_font_size` and `tile_outline_width`.
+const least_label_scale: F64 = 0.005
+
+// The piece's own lines may run under a label that's shrunk below this scale, so it gets a white
+// rim.
+const least_rimless_scale: F64 = 0.5
+
 // These are shares of a label's font size.
 const character_width: F64 = 0.65
 const line_spacing: F64 = 1.1
 const label_padding: F64 = 0.2
 
-// At this scale, a label fits on any piece that's as thick as the line round it.
-const least_label_scale: F64 = 0.005
+// Places on the page are written to 0.01 pixels. A tiny label takes more decimal places, up to the
+// most that `to_fixed` allows.
+const usual_places = 2
+const most_places = 100
 
 const key = "Gray: covered. Red: sawn at a hidden joint."
 
@@ -35,9 +62,9 @@ fn View.on_page(self, at: Vec2<F64>) -> Vec2<F64> {
   vec2(@left + (at.x - F64(@bounds.low.x)) * @scale, @top + (F64(@bounds.high.y) - at.y) * @scale)
 }
 
-fn View.x(self, p: Point) -> Text { @on_page(spot(p)).x.to_fixed(2) }
+fn View.x(self, p: Point) -> Text { @on_page(spot(p)).x.to_fixed(usual_places) }
 
-fn View.y(self, p: Point) -> Text { @on_page(spot(p)).y.to_fixed(2) }
+fn View.y(self, p: Point) -> Text { @on_page(spot(p)).y.to_fixed(usual_places) }
 
 fn View.width(self) -> F64 { F64(@bounds.size().x) * @scale }
 
@@ -48,7 +75,7 @@ fn fitted(bounds: Bounds, top: F64, width: F64, height: F64) -> View {
   View { bounds, left: margin, top, scale }
 }
 
-pub fn render(plan: Plan, site: Room) -> Text {
+pub fn render(plan: Plan, room: Room) -> Text {
   var parts = List<Html>()
   if plan.joints is not none {
     parts.push(
@@ -56,10 +83,10 @@ pub fn render(plan: Plan, site: Room) -> Text {
     )
   }
 
-  room =
-    fitted(bounds_of(site.floor.outline), 2 * line_height, page_width - 2 * margin, floor_height)
-  draw_floor(edit parts, room, plan, site)
-  bottom = draw_cut_tiles(edit parts, room.top + room.height(), plan)
+  floor_view =
+    fitted(bounds_of(room.floor.outline), 2 * line_height, page_width - 2 * margin, floor_height)
+  draw_floor(edit parts, floor_view, plan, room)
+  bottom = draw_cut_tiles(edit parts, floor_view.top + floor_view.height(), plan)
   height = (bottom + margin).ceil()
   page: Html = """
     <svg xmlns="http://www.w3.org/2000/svg" width="{page_width}" height="{height}" viewBox="0 0 {page_width} {height}" font-family="sans-serif" fill-rule="evenodd" stroke-linejoin="round">
@@ -71,17 +98,19 @@ pub fn render(plan: Plan, site: Room) -> Text {
   page.text()
 }
 
-fn draw_floor(edit parts: List<Html>, view: View, plan: Plan, site: Room) {
+fn draw_floor(edit parts: List<Html>, view: View, plan: Plan, room: Room) {
   tile = Shape { outline: rectangle(plan.grid.tile_size()) }
 
   // Lines and numbers shrink with the tiles, so that a large floor can be read by zooming in.
-  font_size = min(13.0, F64(min(plan.grid.width, plan.grid.height)) * view.scale / 4)
-  parts.push(shape(view, site.floor, "#777", font_size / 4))
+  shorter_side = F64(min(plan.grid.width, plan.grid.height)) * view.scale
+  font_size = min(largest_floor_font, shorter_side / font_sizes_per_tile)
+  outline_width = font_size / outlines_per_font_size
+  parts.push(shape(view, room.floor, "#777", font_size / walls_per_font_size))
   for run in plan.layout.runs {
     for column in run.first_column..=run.last_column {
       cell = Cell { column, row: run.row }
       parts.push(
-        shape(view, tile.mapped(p => plan.grid.to_room(cell, p)), "#f4f1ea", font_size / 30)
+        shape(view, tile.mapped(p => plan.grid.to_room(cell, p)), "#f4f1ea", outline_width)
       )
     }
   }
@@ -90,17 +119,17 @@ fn draw_floor(edit parts: List<Html>, view: View, plan: Plan, site: Room) {
   for index, cut_tile in plan.cut_tiles {
     for step in cut_tile.steps {
       piece = plan.shape_on_floor(step)
-      parts.push(shape(view, piece, color(index), font_size / 30))
+      parts.push(shape(view, piece, color(index), outline_width))
       number = LabelLine { text: "{piece_number(step.piece)}", font_size }
       labels.append(label(view, piece, [number]))
       for side in plan.sawn_joints_on_floor(step) {
-        sawn_edges.push(sawn_edge(view, side, font_size / 5))
+        sawn_edges.push(sawn_edge(view, side, font_size / sawn_edges_per_font_size))
       }
     }
   }
 
-  if plan.joints is not none and not site.covered.is_empty() {
-    parts.push(covered_areas(view, site, font_size / 10))
+  if plan.joints is not none and not room.covered.is_empty() {
+    parts.push(covered_areas(view, room, font_size / area_borders_per_font_size))
   }
 
   parts.append(sawn_edges)
@@ -108,15 +137,15 @@ fn draw_floor(edit parts: List<Html>, view: View, plan: Plan, site: Room) {
 }
 
 // An area may reach past the walls, so only its part on the floor is shown.
-fn covered_areas(view: View, site: Room, line_width: F64) -> Html {
+fn covered_areas(view: View, room: Room, line_width: F64) -> Html {
   var areas = List<Html>()
-  for area in site.covered {
+  for area in room.covered {
     points = area.map(p => "{view.x(p)},{view.y(p)}").join(" ")
     areas.push("<polygon points=\"{points}\"/>\n")
   }
 
   """
-    <clipPath id="floor"><path d="{path_of(view, site.floor)}" clip-rule="evenodd"/></clipPath>
+    <clipPath id="floor"><path d="{path_of(view, room.floor)}" clip-rule="evenodd"/></clipPath>
     <g clip-path="url(#floor)" fill="#333" fill-opacity="0.3" stroke="#333" stroke-width="{line_width.to_fixed(3)}">
     {areas}</g>
 
@@ -137,22 +166,19 @@ fn draw_cut_tiles(edit parts: List<Html>, top: F64, plan: Plan) -> F64 {
     parts.push(
       "<text x=\"{view.left}\" y=\"{view.top - 5}\" font-size=\"12\">Tile {index + 1}</text>\n"
     )
-    parts.push(shape(view, tile, "#ddd", 0.5))
+    parts.push(shape(view, tile, "#ddd", tile_outline_width))
     for step in cut_tile.steps {
-      parts.push(shape(view, plan.shape_on_tile(step), color(index), 0.5))
+      parts.push(shape(view, plan.shape_on_tile(step), color(index), tile_outline_width))
     }
 
     for step in cut_tile.steps {
-      for side in plan.sawn_joints_on_tile(step) { parts.push(sawn_edge(view, side, 2)) }
-    }
-
-    for step in cut_tile.steps {
-      var lines: List<LabelLine> = [LabelLine { text: "{piece_number(step.piece)}", font_size: 11 }]
-      if step.placement.turn is not :straight {
-        lines.push(LabelLine { text: "↺{step.placement.turn.degrees}°", font_size: 8 })
+      for side in plan.sawn_joints_on_tile(step) {
+        parts.push(sawn_edge(view, side, tile_sawn_edge_width))
       }
+    }
 
-      parts.append(label(view, plan.shape_on_tile(step), lines))
+    for step in cut_tile.steps {
+      parts.append(label(view, plan.shape_on_tile(step), lines_on_tile(step)))
     }
 
     bottom = view.top + view.height()
@@ -163,6 +189,13 @@ fn draw_cut_tiles(edit parts: List<Html>, top: F64, plan: Plan) -> F64 {
   }
 
   bottom
+}
+
+// A piece's number, and under it any turn.
+fn lines_on_tile(step: Step) -> List<LabelLine> {
+  number = LabelLine { text: "{piece_number(step.piece)}", font_size: tile_number_font }
+  if step.placement.turn is :straight { return [number] }
+  [number, LabelLine { text: "↺{step.placement.turn.degrees}°", font_size: turn_mark_font }]
 }
 
 // Steps round the color wheel by the golden angle, so that consecutive tiles look unalike.
@@ -186,30 +219,42 @@ fn LabelLine.height(self) -> F64 { line_spacing * @font_size }
 
 // Sets the lines one under another, as much smaller as they have to be to lie wholly on the piece.
 fn label(view: View, piece: Shape, lines: [LabelLine]) -> List<Html> {
-  width = lines.map(line => line.width()).max() else panic("a label has a line")
-  height = lines.sum(line => line.height())
-  padding = 2 * label_padding * lines[0].font_size
-  fit = label_fit.fit(piece, vec2(width + padding, height + padding) / view.scale)
+  fit = label_fit.fit(piece, padded_size(lines) / view.scale)
   (center, scale) = (view.on_page(fit.center), max(fit.scale, least_label_scale))
-
-  // The smaller a label is, the more decimal places it takes to keep it where it fits.
-  places = 2 + (-(lines[0].font_size * scale).log10()).ceil().to_int_clamped(0, 98)
-  var texts = List<Html>(), top = center.y - height * scale / 2
+  places = places_for(lines[0].font_size * scale)
+  var texts = List<Html>(), top = center.y - height_of(lines) * scale / 2
   for line in lines {
-    (x, y) = (center.x.to_fixed(places), (top + line.height() * scale / 2).to_fixed(places))
-    size = line.font_size * scale
-    (font_size, rim) = (size.to_fixed(places), (size * label_padding).to_fixed(places))
+    texts.push(line.written(vec2(center.x, top + line.height() * scale / 2), scale, places))
     top += line.height() * scale
-
-    // The piece's own lines may run under a small label, so that gets a white rim.
-    texts.push(
-      if scale < 0.5 {
-        "<text x=\"{x}\" y=\"{y}\" dy=\"0.35em\" font-size=\"{font_size}\" text-anchor=\"middle\" stroke=\"white\" stroke-width=\"{rim}\" paint-order=\"stroke\">{line.text}</text>\n"
-      } else {
-        "<text x=\"{x}\" y=\"{y}\" dy=\"0.35em\" font-size=\"{font_size}\" text-anchor=\"middle\">{line.text}</text>\n"
-      }
-    )
   }
 
   texts
+}
+
+fn height_of(lines: [LabelLine]) -> F64 { lines.sum(line => line.height()) }
+
+// Returns the pixels that a label takes at its full size.
+fn padded_size(lines: [LabelLine]) -> Vec2<F64> {
+  width = lines.map(line => line.width()).max() else panic("a label has a line")
+  padding = 2 * label_padding * lines[0].font_size
+  vec2(width + padding, height_of(lines) + padding)
+}
+
+// The smaller a label is, the more decimal places it takes to keep it where it fits.
+fn places_for(font_size: F64) -> Int {
+  usual_places + (-font_size.log10()).ceil().to_int_clamped(0, most_places - usual_places)
+}
+
+fn LabelLine.written(self, center: Vec2<F64>, scale: F64, places: Int) -> Html {
+  (x, y, size) = (center.x.to_fixed(places), center.y.to_fixed(places), @font_size * scale)
+
+  // An attribute that's none is left out.
+  rim: Text? = if scale < least_rimless_scale {
+    (size * label_padding).to_fixed(places)
+  } else {
+    none
+  }
+
+  (rim_color, rim_order) = (rim.map(_ => "white"), rim.map(_ => "stroke"))
+  "<text x=\"{x}\" y=\"{y}\" dy=\"0.35em\" font-size=\"{size.to_fixed(places)}\" text-anchor=\"middle\" stroke=\"{rim_color}\" stroke-width=\"{rim}\" paint-order=\"{rim_order}\">{@text}</text>\n"
 }
