@@ -35,10 +35,10 @@ fn factory_band(border: Border, tile_size: Point) -> Side {
 // A box round a piece at one turn, and one round each edge that has to lie along a given border.
 pub type Needs { whole: Bounds, edges: List<(Border, Bounds)>, longest_edge: Int }
 
-// `showing` lists the outline's edges that have to be factory edges.
-pub fn Needs.new(outline: [Point], showing: [Segment], turn: Turn) -> Needs {
+// `factory_edges` are those of the outline that have to lie along the tile's own.
+pub fn Needs.new(outline: [Point], factory_edges: [Segment], turn: Turn) -> Needs {
   whole = bounds_of(outline.map(p => turn.undo(p)))
-  edges = showing.filter_map(side => {
+  edges = factory_edges.filter_map(side => {
     edge = bounds_of([turn.undo(side.from), turn.undo(side.to)])
     (try only_border_for(edge, whole), edge)
   })

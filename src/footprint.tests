@@ -15,8 +15,8 @@ fn sawn(lines: [Ring]) -> Offcut {
   rest
 }
 
-fn turns_that_may_fit(stock: Offcut, outline: [Point], showing: [Segment]) -> List<Turn> {
-  Turn.all.filter(turn => Footprint(stock, tile).may_hold(Needs(outline, showing, turn)))
+fn turns_that_may_fit(stock: Offcut, outline: [Point], factory_edges: [Segment]) -> List<Turn> {
+  Turn.all.filter(turn => Footprint(stock, tile).may_hold(Needs(outline, factory_edges, turn)))
 }
 
 test "a strip is ruled out unless the offcut has the factory edge that it needs" {
@@ -35,13 +35,13 @@ test "a corner piece is ruled out where the tile's corner is gone" {
 }
 
 // Returns true if a full search finds the piece a place.
-fn expect_fit_kept(stock: Offcut, size: Point, outline: [Point], showing: [Segment]) -> Bool {
+fn expect_fit_kept(stock: Offcut, size: Point, outline: [Point], factory_edges: [Segment]) -> Bool {
   found = stock.placements(outline, Turn.all).filter(placement => {
-    showing.all(side => saw.is_factory_edge(placement.edge_on_tile(side), size))
+    factory_edges.all(side => saw.is_factory_edge(placement.edge_on_tile(side), size))
   })
 
   footprint = Footprint(stock, size)
-  expect found.all(placement => footprint.may_hold(Needs(outline, showing, placement.turn)))
+  expect found.all(placement => footprint.may_hold(Needs(outline, factory_edges, placement.turn)))
   not found.is_empty()
 }
 

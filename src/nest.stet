@@ -4,8 +4,8 @@
 // A joint edge that shows has to be a factory edge, so the pieces that have one go before the rest.
 import ./audit
 import ./footprint { Footprint, Needs }
-import ./geometry { Point, Segment, bounds_of, convex_hull, twice_area }
-import ./grid { Grid }
+import ./geometry { Point, Ring, Segment, bounds_of, convex_hull, twice_area }
+import ./grid { Gap, Grid }
 import ./joints { Joint }
 import ./layout { Layout }
 import ./offcut { Offcut, new_tile }
@@ -44,8 +44,7 @@ fn pack_for_joints(
   strict = pack(grid, layout, rules, all_edges(joints))
   if joints.all(found => found.all(joint => joint.shows)) { return strict }
 
-  showing = joints.map(found => found.filter(joint => joint.shows).map(joint => joint.edge))
-  relaxed = pack(grid, layout, rules, showing)
+  relaxed = pack(grid, layout, rules, edges_that_show(joints))
   if strict.size < relaxed.size { strict } else { relaxed }
 }
 
@@ -53,30 +52,44 @@ fn all_edges(joints: [List<Joint>]) -> List<List<Segment>> {
   joints.map(found => found.map(joint => joint.edge))
 }
 
-// `showing` lists the edges of each piece that have to be factory edges.
-fn pack(grid: Grid, layout: Layout, rules: Rules, showing: [List<Segment>]) -> List<CutTile> {
-  // A piece uses up about as much stock as its hull covers.
-  areas = layout.pieces.map(piece => F64(twice_area(convex_hull(piece.shape.outline))) / 2)
+fn edges_that_show(joints: [List<Joint>]) -> List<List<Segment>> {
+  joints.map(found => found.filter(joint => joint.shows).map(joint => joint.edge))
+}
+
+// `factory_edges` lists the edges of each piece that have to lie along its tile's own.
+fn pack(grid: Grid, layout: Layout, rules: Rules, factory_edges: [List<Segment>]) -> List<CutTile> {
+  var wanted = List.filled_by(layout.pieces.size, index => {
+    Wanted(index, layout.pieces[index].shape.outline, factory_edges[index])
+  })
+
+  wanted.sort_by(piece => piece.rank())
   var bench = Bench {
     tile_size: grid.tile_size(),
-    rules,
+    kerf: rules.kerf,
     turns: Turn.all.filter(turn => rules.allows(turn)),
-    least_useful_area: areas.min() else 0,
+    least_useful_area: wanted.map(piece => piece.area).min() else 0,
   }
 
-  // Size is judged by span before area, so that a thin L comes before a piece that fits its notch.
-  spans = layout.pieces.map(piece => bounds_of(piece.shape.outline).size())
-  order = List
-    .filled_by(areas.size, index => index)
-    .sorted_by(
-      index => (showing[index].is_empty(), -spans[index].x - spans[index].y, -areas[index])
-    )
-  for piece in order {
-    bench.cut(piece, layout.pieces[piece].shape.outline, showing[piece], areas[piece])
-  }
-
+  for piece in wanted { bench.cut(piece) }
   bench.tiles
 }
+
+// A piece that has to be cut, with its index in the layout. `span` is its width plus its height.
+data Wanted { index: Int, outline: [Point], factory_edges: [Segment], span: Int, area: F64 }
+
+fn Wanted.new(index: Int, outline: [Point], factory_edges: [Segment]) -> Wanted {
+  size = bounds_of(outline).size()
+
+  // A piece uses up about as much stock as its hull covers.
+  area = F64(twice_area(convex_hull(outline))) / 2
+  Wanted { index, outline, factory_edges, span: size.x + size.y, area }
+}
+
+// The lowest rank is cut first. Size is judged by span before area, so that a thin L comes before a
+// piece that fits its notch.
+fn Wanted.rank(self) -> (Bool, Int, F64) { (@factory_edges.is_empty(), -@span, -@area) }
+
+fn Wanted.on_tile(self, placement: Placement) -> Ring { @outline.map(p => placement.on_tile(p)) }
 
 // An offcut that's waiting to be used, named by the cut in the plan that leaves it.
 data Spare { tile: Int, step: Int, cut: Int }
@@ -87,50 +100,54 @@ data Stack { offcut: Offcut, area: F64, footprint: Footprint, spares: Deque<Spar
 
 type Bench {
   tile_size: Point,
-  rules: Rules,
+  kerf: Gap,
   turns: List<Turn>,
   least_useful_area: F64,
   tiles: List<CutTile> = [],
   stacks: List<Stack> = [],  // from the smallest offcut to the largest, and none is empty
 }
 
-fn Bench.cut(edit self, piece: Int, outline: [Point], showing: [Segment], area: F64) {
-  needs = @turns.map(turn => Needs(outline, showing, turn))
-  for index in @stacks.partition_point(stack => stack.area < area)..@stacks.size {
+fn Bench.cut(edit self, piece: Wanted) {
+  needs = @turns.map(turn => Needs(piece.outline, piece.factory_edges, turn))
+  for index in @stacks.partition_point(stack => stack.area < piece.area)..@stacks.size {
     if not needs.any(need => @stacks[index].footprint.may_hold(need)) { continue }
-    placement = @best_placement(@stacks[index].offcut, outline, showing) else continue
+    placement = @best_placement(@stacks[index].offcut, piece) else continue
     stock = @stacks[index].offcut
     spare = @stacks[index].spares.pop_front() else panic("no stack is empty")
     if @stacks[index].spares.is_empty() { _ = @stacks.remove(index) }
 
     edit source = @tiles[spare.tile].steps[spare.step]
-    source.cuts[spare.cut].kept_for = piece
-    step = Step { piece, source: source.piece, placement, cuts: [] }
-    return @add_step(spare.tile, step, stock, outline)
+    source.cuts[spare.cut].kept_for = piece.index
+    step = Step { piece: piece.index, source: source.piece, placement, cuts: [] }
+    return @add_step(spare.tile, step, stock, piece)
   }
 
   stock = new_tile(@tile_size)
-  placement = @best_placement(stock, outline, showing)
-    else panic("a piece fits the tile that it's clipped to")
+  placement = @best_placement(stock, piece) else panic("a piece fits the tile that it's clipped to")
   @tiles.push(CutTile { steps: [] })
-  @add_step(@tiles.size - 1, Step { piece, source: none, placement, cuts: [] }, stock, outline)
+  @add_step(
+    @tiles.size - 1,
+    Step { piece: piece.index, source: none, placement, cuts: [] },
+    stock,
+    piece,
+  )
 }
 
 // Chooses the placement with the largest leftover. Areas are compared in whole square millimetres,
 // so that rounding doesn't break a tie and turn a piece for nothing.
-fn Bench.best_placement(self, stock: Offcut, outline: [Point], showing: [Segment]) -> Placement? {
-  allowed = stock.placements(outline, @turns).filter(placement => {
-    showing.all(side => saw.is_factory_edge(placement.edge_on_tile(side), @tile_size))
+fn Bench.best_placement(self, stock: Offcut, piece: Wanted) -> Placement? {
+  allowed = stock.placements(piece.outline, @turns).filter(placement => {
+    piece.factory_edges.all(side => saw.is_factory_edge(placement.edge_on_tile(side), @tile_size))
   })
 
   allowed.max_by(placement => {
-    (saw.largest_leftover(stock, outline.map(p => placement.on_tile(p)), @rules.kerf) / 1e6).round()
+    (saw.largest_leftover(stock, piece.on_tile(placement), @kerf) / 1e6).round()
   })
 }
 
 // Fills in the step's cuts, and keeps their leftovers.
-fn Bench.add_step(edit self, tile: Int, take step: Step, stock: Offcut, outline: [Point]) {
-  for index, cut in saw.cut_out(stock, outline.map(p => step.placement.on_tile(p)), @rules.kerf) {
+fn Bench.add_step(edit self, tile: Int, take step: Step, stock: Offcut, piece: Wanted) {
+  for index, cut in saw.cut_out(stock, piece.on_tile(step.placement), @kerf) {
     step.cuts.push(SawCut { path: cut.path, stop_short: cut.stop_short })
     @keep(cut.leftover, Spare { tile, step: @tiles[tile].steps.size, cut: index })
   }

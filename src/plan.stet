@@ -6,7 +6,8 @@ import ./layout { Layout, Run }
 import ./placement { Placement, Turn }
 import ./saw
 
-// `turns` are those that the installer allows besides :straight, which is how whole tiles are laid.
+// `turns` are those that the installer listed. :straight is allowed whether or not it's among them,
+// since that's how whole tiles are laid.
 pub data Rules { kerf: Gap, turns: List<Turn> = [] }
 
 pub fn Rules.allows(self, turn: Turn) -> Bool { turn is :straight or @turns.has(turn) }
