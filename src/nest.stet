@@ -3,7 +3,7 @@
 //
 // A joint edge that shows has to be a factory edge, so the pieces that have one go before the rest.
 import ./audit
-import ./footprint { Footprint, Needs }
+import ./footprint { Needs }
 import ./geometry { Point, Ring, Segment, bounds_of, convex_hull, twice_area }
 import ./grid { Gap, Grid }
 import ./joints { Joint }
@@ -12,6 +12,7 @@ import ./offcut { Offcut, new_tile }
 import ./placement { Placement, Turn }
 import ./plan { CutTile, Plan, Rules, SawCut, Step }
 import ./saw
+import ./shelf { Fit, Shelf, Spare }
 
 pub fn nest(grid: Grid, layout: Layout, rules: Rules, joints: List<List<Joint>>? = none) -> Plan {
   claim audit.is_sound(result)
@@ -67,7 +68,7 @@ fn pack(grid: Grid, layout: Layout, rules: Rules, factory_edges: [List<Segment>]
     tile_size: grid.tile_size(),
     kerf: rules.kerf,
     turns: Turn.all.filter(turn => rules.allows(turn)),
-    least_useful_area: wanted.map(piece => piece.area).min() else 0,
+    shelf: Shelf(grid.tile_size(), least_useful_area: wanted.map(piece => piece.area).min() else 0),
   }
 
   for piece in wanted { bench.cut(piece) }
@@ -91,46 +92,41 @@ fn Wanted.rank(self) -> (Bool, Int, F64) { (@factory_edges.is_empty(), -@span, -
 
 fn Wanted.on_tile(self, placement: Placement) -> Ring { @outline.map(p => placement.on_tile(p)) }
 
-// An offcut that's waiting to be used, named by the cut in the plan that leaves it.
-data Spare { tile: Int, step: Int, cut: Int }
-
-// Spares that are the same part of their tiles, oldest first. A long wall or a row of columns
-// leaves a great many, and a piece only has to be tried on one.
-data Stack { offcut: Offcut, area: F64, footprint: Footprint, spares: Deque<Spare> = Deque() }
-
+// The plan so far, and the offcuts that it has left over. `turns` are all that are allowed.
 type Bench {
   tile_size: Point,
   kerf: Gap,
   turns: List<Turn>,
-  least_useful_area: F64,
+  shelf: Shelf,
   tiles: List<CutTile> = [],
-  stacks: List<Stack> = [],  // from the smallest offcut to the largest, and none is empty
 }
 
 fn Bench.cut(edit self, piece: Wanted) {
   needs = @turns.map(turn => Needs(piece.outline, piece.factory_edges, turn))
-  for index in @stacks.partition_point(stack => stack.area < piece.area)..@stacks.size {
-    if not needs.any(need => @stacks[index].footprint.may_hold(need)) { continue }
-    placement = @best_placement(@stacks[index].offcut, piece) else continue
-    stock = @stacks[index].offcut
-    spare = @stacks[index].spares.pop_front() else panic("no stack is empty")
-    if @stacks[index].spares.is_empty() { _ = @stacks.remove(index) }
-
-    edit source = @tiles[spare.tile].steps[spare.step]
-    source.cuts[spare.cut].kept_for = piece.index
-    step = Step { piece: piece.index, source: source.piece, placement, cuts: [] }
-    return @add_step(spare.tile, step, stock, piece)
+  match @shelf.smallest_fit(piece.area, needs, stock => @best_placement(stock, piece)) {
+    some(fit) => @cut_from_offcut(piece, fit)
+    none => @cut_from_new_tile(piece)
   }
+}
 
+fn Bench.cut_from_offcut(edit self, piece: Wanted, fit: Fit) {
+  (stock, spare) = @shelf.take_from(fit.stack)
+  source = @reserve(spare, piece.index)
+  @add_step(spare.tile, piece, stock, source, fit.placement)
+}
+
+// Has the earlier cut that leaves a spare say to keep it for a piece. Returns that cut's own piece.
+fn Bench.reserve(edit self, spare: Spare, piece: Int) -> Int {
+  edit step = @tiles[spare.tile].steps[spare.step]
+  step.cuts[spare.cut].kept_for = piece
+  step.piece
+}
+
+fn Bench.cut_from_new_tile(edit self, piece: Wanted) {
   stock = new_tile(@tile_size)
   placement = @best_placement(stock, piece) else panic("a piece fits the tile that it's clipped to")
   @tiles.push(CutTile { steps: [] })
-  @add_step(
-    @tiles.size - 1,
-    Step { piece: piece.index, source: none, placement, cuts: [] },
-    stock,
-    piece,
-  )
+  @add_step(@tiles.size - 1, piece, stock, source: none, placement)
 }
 
 // Chooses the placement with the largest leftover. Areas are compared in whole square millimetres,
@@ -145,27 +141,20 @@ fn Bench.best_placement(self, stock: Offcut, piece: Wanted) -> Placement? {
   })
 }
 
-// Fills in the step's cuts, and keeps their leftovers.
-fn Bench.add_step(edit self, tile: Int, take step: Step, stock: Offcut, piece: Wanted) {
-  for index, cut in saw.cut_out(stock, piece.on_tile(step.placement), @kerf) {
-    step.cuts.push(SawCut { path: cut.path, stop_short: cut.stop_short })
-    @keep(cut.leftover, Spare { tile, step: @tiles[tile].steps.size, cut: index })
+// Adds the step that cuts a piece from its stock, and shelves the leftovers.
+fn Bench.add_step(
+  edit self,
+  tile: Int,
+  piece: Wanted,
+  stock: Offcut,
+  source: Int?,
+  placement: Placement,
+) {
+  var cuts = List<SawCut>()
+  for index, cut in saw.cut_out(stock, piece.on_tile(placement), @kerf) {
+    cuts.push(SawCut { path: cut.path, stop_short: cut.stop_short })
+    @shelf.keep(cut.leftover, Spare { tile, step: @tiles[tile].steps.size, cut: index })
   }
 
-  @tiles[tile].steps.push(step)
-}
-
-// Puts a leftover on its stack, unless it's too small for any piece.
-fn Bench.keep(edit self, offcut: Offcut, spare: Spare) {
-  area = offcut.sketch.area()
-  if area < @least_useful_area { return }
-
-  first = @stacks.partition_point(stack => stack.area < area)
-  end = @stacks.partition_point(stack => stack.area <= area)
-  if edit @stacks[first..end].first_where(other => other.offcut == offcut) is some(stack) {
-    stack.spares.push_back(spare)
-  } else {
-    @stacks.insert(end, Stack { offcut, area, footprint: Footprint(offcut, @tile_size) })
-    @stacks[end].spares.push_back(spare)
-  }
+  @tiles[tile].steps.push(Step { piece: piece.index, source, placement, cuts })
 }
