@@ -1,12 +1,12 @@
 // Checks a finished plan before anyone cuts by it. It looks only at the pieces' exact outlines on
 // their tiles, and trusts nothing that the nester worked out about offcuts.
+import ./factory_edge { is_factory_edge }
 import ./geometry {
   Point, Ring, Segment, bend, bounds_of, boxes_keep_distance, edges, encloses, is_in,
   rings_keep_distance,
 }
 import ./grid { Gap, Grid }
 import ./plan { CutTile, Plan, Step }
-import ./saw
 
 // The claims say what a plan that passes is sure to be like. They leave out that no piece lies
 // inside another, and that pieces don't overlap when there's no kerf. That part is only tested.
@@ -127,7 +127,7 @@ fn hides_sawn_edges(plan: Plan, step: Step) -> Bool {
   joints = plan.joints else return true
   joints[step.piece].all(joint => {
     not joint.shows
-      or saw.is_factory_edge(step.placement.edge_on_tile(joint.edge), plan.grid.tile_size())
+      or is_factory_edge(step.placement.edge_on_tile(joint.edge), plan.grid.tile_size())
   })
 }
 

@@ -1,10 +1,10 @@
 // A few boxes that tell at a glance that a piece can't come from an offcut. A wall that's out of
 // square leaves thousands of offcuts, no two alike, and searching each for a place would be slow.
 import ./convex { Side }
+import ./factory_edge { factory_reach }
 import ./geometry { Bounds, Point, Segment, bounds_of, point }
 import ./offcut { Offcut }
 import ./placement { Turn }
-import ./saw { factory_reach }
 
 type Border = bottom | right | top | left
 

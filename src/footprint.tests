@@ -1,4 +1,5 @@
 import ./convex { left_of }
+import ./factory_edge { is_factory_edge }
 import ./geometry { Ring, edge, edges, rectangle }
 import ./offcut { new_tile }
 import ./plan { Plan }
@@ -37,7 +38,7 @@ test "a corner piece is ruled out where the tile's corner is gone" {
 // Returns true if a full search finds the piece a place.
 fn expect_fit_kept(stock: Offcut, size: Point, outline: [Point], factory_edges: [Segment]) -> Bool {
   found = stock.placements(outline, Turn.all).filter(placement => {
-    factory_edges.all(side => saw.is_factory_edge(placement.edge_on_tile(side), size))
+    factory_edges.all(side => is_factory_edge(placement.edge_on_tile(side), size))
   })
 
   footprint = Footprint(stock, size)

@@ -3,6 +3,7 @@
 //
 // A joint edge that shows has to be a factory edge, so the pieces that have one go before the rest.
 import ./audit
+import ./factory_edge { is_factory_edge }
 import ./footprint { Needs }
 import ./geometry { Point, Ring, Segment, bounds_of, convex_hull, twice_area }
 import ./grid { Gap, Grid }
@@ -133,7 +134,7 @@ fn Bench.cut_from_new_tile(edit self, piece: Wanted) {
 // so that rounding doesn't break a tie and turn a piece for nothing.
 fn Bench.best_placement(self, stock: Offcut, piece: Wanted) -> Placement? {
   allowed = stock.placements(piece.outline, @turns).filter(placement => {
-    piece.factory_edges.all(side => saw.is_factory_edge(placement.edge_on_tile(side), @tile_size))
+    piece.factory_edges.all(side => is_factory_edge(placement.edge_on_tile(side), @tile_size))
   })
 
   allowed.max_by(placement => {

@@ -1,10 +1,10 @@
 // A cutting plan. It names pieces by their index in the layout.
+import ./factory_edge { is_factory_edge }
 import ./geometry { Point, Segment, Shape }
 import ./grid { Gap, Grid }
 import ./joints { Joint }
 import ./layout { Layout, Run }
 import ./placement { Placement, Turn }
-import ./saw
 
 // `turns` are those that the installer listed. :straight is allowed whether or not it's among them,
 // since that's how whole tiles are laid.
@@ -68,7 +68,7 @@ pub fn Plan.sawn_joints(self, step: Step) -> List<Segment> {
   joints = @joints else return []
   joints[step.piece]
     .map(joint => joint.edge)
-    .filter(side => not saw.is_factory_edge(step.placement.edge_on_tile(side), @grid.tile_size()))
+    .filter(side => not is_factory_edge(step.placement.edge_on_tile(side), @grid.tile_size()))
 }
 
 pub fn Plan.sawn_joints_on_tile(self, step: Step) -> List<Segment> {

@@ -14,12 +14,7 @@ import ./geometry {
 }
 import ./grid { Gap }
 import ./offcut { Offcut, is_on }
-
-// A cut that would take off fewer micrometres than this is within the tolerance, and isn't made.
-const least_trim = 4
-
-// So an edge that's up to this far from its tile's own is a factory edge.
-pub const factory_reach = least_trim - 1
+import ./units { least_trim }
 
 // A tile is marked to 0.1 mm. At these lengths, in micrometres, that still gives a straight cut's
 // direction to 2 degrees, and keeps a notch's three points apart.
@@ -187,12 +182,6 @@ fn split(stock: Offcut, side: Side, kerf: Gap) -> (Offcut, Offcut) {
   }
 
   (stock.behind(side), stock.behind(side.across_kerf(kerf)))
-}
-
-// Returns true if an edge of a piece, where it lies on the tile, is the tile's own. Rounding may
-// put it a hair inside, but never so far that a cut is made along it.
-pub fn is_factory_edge(side: Segment, tile_size: Point) -> Bool {
-  side.follows_border(tile_size, factory_reach)
 }
 
 // Returns the area of the largest leftover that cutting out the piece can free.

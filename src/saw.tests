@@ -1,3 +1,4 @@
+import ./factory_edge { is_factory_edge }
 import ./geometry { bounds_of, point }
 import ./offcut { new_tile }
 import ./testing/shapes { box_mm, ring, ring_mm }

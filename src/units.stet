@@ -4,6 +4,9 @@ import ./geometry { Point, point }
 // Coordinates end at 10 km, which keeps every product that the clipping needs within an i128.
 const max_coordinate = 10_000_000_000
 
+// A cut that would take off fewer micrometres than this is within the tolerance, and isn't made.
+pub const least_trim = 4
+
 // Returns none if the length is over 10 km either way, or isn't a number.
 pub fn micrometres(length: F64) -> Int? {
   (length * 1000).round().to_int(-max_coordinate, max_coordinate)
