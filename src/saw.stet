@@ -7,7 +7,8 @@
 // takes out no notch.
 part proofs/blade
 
-import ./convex { Side, Sketch, Spot, is_behind, left_of, nearest_point, spot }
+import ./convex { Side, is_behind, left_of }
+import ./cut_path { path_across }
 import ./geometry {
   Point, Segment, Share, bend, convex_hull, edge, edges, handedness, keeps_on_left,
   squared_distance,
@@ -16,9 +17,8 @@ import ./grid { Gap }
 import ./offcut { Offcut, is_on }
 import ./units { least_trim }
 
-// A tile is marked to 0.1 mm. At these lengths, in micrometres, that still gives a straight cut's
-// direction to 2 degrees, and keeps a notch's three points apart.
-const least_path: F64 = 5000
+// A tile is marked to 0.1 mm. Sides of this many micrometres still keep a notch's three points
+// apart.
 const least_notch_side = 200
 
 // A stop is rounded up to this many micrometres, so that the text can give it exactly.
@@ -326,23 +326,3 @@ fn best_notch(stock: Offcut, outline: [Point], hull: [Point], kerf: Gap) -> Notc
 fn freed_area(stock: Offcut, line: Segment, kerf: Gap) -> F64 {
   stock.sketch.clipped(left_of(line).across_kerf(kerf)).area()
 }
-
-// Extends a line from one edge of the stock to the other. Across a tip, that may be too short to
-// show the direction in which the blade has to go, so there it runs as far as the blade cuts. If
-// it's still too short, it's drawn out at both ends.
-fn path_across(stock: Sketch, line: Segment, kerf: Gap) -> List<Point> {
-  (marked, sawn) = (stretch_in(stock, line, 0), stretch_in(stock, line, kerf))
-  (start, end) = if sawn.1 - sawn.0 > 2 * (marked.1 - marked.0) { sawn } else { marked }
-  extra = max(least_path - (end - start), 0) / 2
-  [start - extra, end + extra].map(along => nearest_point(spot(line.from) + heading(line) * along))
-}
-
-// Returns how far along the line a band of this width, on its right, enters and leaves the stock.
-fn stretch_in(stock: Sketch, line: Segment, width: Gap) -> (F64, F64) {
-  side = left_of(line)
-  band = stock.clipped(side.opposite()).clipped(side.across_kerf(width).opposite())
-  distances = band.corners.map(corner => (corner - spot(line.from)).dot(heading(line))).sorted()
-  (distances[0], distances[distances.size - 1])
-}
-
-fn heading(line: Segment) -> Spot { spot(line.direction()).normalize_or_zero() }
