@@ -1,7 +1,8 @@
 // A convex piece of stock, which is a new tile or what's left of one, and where a piece fits on it.
 // Coordinates are measured from the tile's lower left corner, with its finished face up.
 import ./convex { Side, Sketch, is_behind, left_of, nearest_point, reach, sketch_of }
-import ./geometry { Bounds, Point, bounds_of, edges, point, rectangle }
+import ./geometry { Bounds, Point, Segment, bounds_of, edges, point, rectangle }
+import ./grid { Gap }
 import ./placement { Placement, Turn }
 
 // The material is what lies behind all of the sides.
@@ -80,4 +81,9 @@ pub fn Offcut.behind(self, side: Side) -> Offcut {
   claim every p: Point { is_on(result, p) == (is_on(self, p) and is_behind(side, p)) }
 
   Offcut { sides: @sides + [side], sketch: @sketch.clipped(side) }
+}
+
+// Returns about how much falls away if the blade runs along the right of a line.
+pub fn Offcut.freed_area(self, line: Segment, kerf: Gap) -> F64 {
+  @sketch.clipped(left_of(line).across_kerf(kerf)).area()
 }

@@ -1,4 +1,3 @@
-import ./geometry { Segment }
 import ./testing/shapes { box_mm, ring_mm }
 
 fn tile() -> Offcut { new_tile(point(300_000, 300_000)) }

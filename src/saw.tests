@@ -1,5 +1,5 @@
 import ./factory_edge { is_factory_edge }
-import ./geometry { bounds_of, point }
+import ./geometry { bounds_of, edge, point }
 import ./offcut { new_tile }
 import ./testing/shapes { box_mm, ring, ring_mm }
 
@@ -72,23 +72,11 @@ test "a corner that the blade would bite by under 0.004 mm has no stop" {
   expect stop_of([(300_000, 100_401), (100_000, 100_000), (100_000, 300_000)], kerf: 2000) == 100
 }
 
-test "a sharp notch is passed over if its stop leaves under 0.2 mm of either side" {
-  // The tangent is 2, so the stop is 1 mm.
-  (length, stop) = each((1199, none), (1200, 1000))
-  expect stop_for(point(length, 0), point(100_000, 200_000), 2000) == stop
-  expect stop_for(point(200_000, 100_000), point(0, length), 2000) == stop
-}
-
 test "a sharp notch is passed over if the blade is so thin that its cuts wouldn't meet" {
   // At 0.1 mm from this corner, it's 0.0618 mm from either side to the middle.
   path = [(300_000, 200_000), (100_000, 100_000), (100_000, 300_000)]
   expect stop_of(path, kerf: 61) is none
   expect stop_of(path, kerf: 62) == 100
-}
-
-test "a hairline slit is passed over, even with the largest tile and kerf" {
-  expect stop_for(point(99_999_999, 99_999_998), point(100_000_000, 99_999_999), 100_000_000)
-    is none
 }
 
 test "a snap cutter goes straight across a notch's mouth, whatever its angle" {

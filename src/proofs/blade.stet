@@ -1,5 +1,5 @@
 // Why the blade stays out of the piece at a notch's corner.
-part of saw
+part of notch
 
 // README.md's limit, in micrometres. It's kept apart from the code's own, which it judges.
 const bite_limit = 4
