@@ -2,7 +2,7 @@
 // suggests where to look.
 import vectors { Vec2, vec2 }
 import ./geometry {
-  Bounds, Point, Segment, bounds_of, handedness, point, rectangle, squared_distance,
+  Bounds, Point, Segment, bounds_of, handedness, point, rectangle, squared_distance, step_spans_gap,
 }
 import ./grid { Gap }
 
@@ -65,42 +65,12 @@ pub fn Side.across_kerf(self, kerf: Gap) -> Side {
       if is_behind(self, p) and is_behind(far, q) { squared_distance(p, q) >= kerf * kerf }
     }
   } by {
-    step_spans_kerf(@normal.x, @normal.y, length, q.x - p.x, q.y - p.y, kerf)
+    if is_behind(self, p) and is_behind(far, q) {
+      step_spans_gap(@normal.x, @normal.y, q.x - p.x, q.y - p.y, 1, kerf * length, kerf)
+    }
   }
 
   far
-}
-
-// A step (dx, dy) is at least as long as its shadow on the normal (nx, ny).
-proof fn step_spans_kerf(nx: Int, ny: Int, length: Int, dx: Int, dy: Int, kerf: Int) {
-  require kerf >= 0, length >= 0, 0 < nx * nx + ny * ny <= length * length
-
-  claim if nx * dx + ny * dy >= kerf * length { dx * dx + dy * dy >= kerf * kerf }
-
-  if nx * dx + ny * dy >= kerf * length {
-    spec along = nx * dx + ny * dy
-    spec across = nx * dy - ny * dx
-    spec square = nx * nx + ny * ny
-
-    // Lagrange's identity splits the step into its parts along and across the normal.
-    prove square * (dx * dx + dy * dy) == along * along + across * across
-    shadow_is_shorter(along, across, square, length, dx * dx + dy * dy, kerf)
-  }
-}
-
-// The same with the coordinates out of the way. `step` is the square of the step's length.
-proof fn shadow_is_shorter(
-  along: Int,
-  across: Int,
-  square: Int,
-  length: Int,
-  step: Int,
-  kerf: Int,
-) {
-  require kerf >= 0, length >= 0, 0 < square <= length * length, along >= kerf * length
-  require square * step == along * along + across * across
-
-  claim step >= kerf * kerf
 }
 
 fn root_rounded_up(square: Int) -> Int {

@@ -65,8 +65,17 @@ proof fn gap_keeps_distance(
   }
 }
 
-// A step (dx, dy) is at least as long as its shadow on the axis (nx, ny).
-proof fn step_spans_gap(nx: Int, ny: Int, dx: Int, dy: Int, scale: Int, gap: Int, distance: Int) {
+// A step (dx, dy) is at least as long as its shadow on the axis (nx, ny). The step is multiplied by
+// `scale`, and `gap` by the axis's length. The kerf in convex.stet rests on this too.
+pub proof fn step_spans_gap(
+  nx: Int,
+  ny: Int,
+  dx: Int,
+  dy: Int,
+  scale: Int,
+  gap: Int,
+  distance: Int,
+) {
   require scale > 0, gap >= 0, nx * nx + ny * ny > 0, nx * dx + ny * dy >= scale * gap
   require gap * gap >= distance * distance * (nx * nx + ny * ny)
 
