@@ -1,13 +1,11 @@
 // Lays the grid over the whole floor. Only the cells that walls pass through are visited, so the
 // work grows with the length of the walls and not with the area.
+import ./cell_order { left_to_right, starts_first }
 import ./clip { Wall }
 import ./cover
-import ./geometry { Point, Segment, Shape, rectangle, twice_area }
+import ./geometry { Segment, Shape, rectangle, twice_area }
 import ./grid { Cell, Grid }
 import ./room { Room }
-
-// On a slanting grid, rounding can part corners that are equally far left by this many micrometres.
-const slant_rounding = 3
 
 // Whole tiles that lie side by side in one row.
 pub data Run { row: Int, first_column: Int, last_column: Int }
@@ -21,16 +19,6 @@ pub data Piece { cell: Cell, shape: Shape }
 pub data Layout { runs: List<Run> = [], pieces: List<Piece> = [] }
 
 pub fn Layout.whole_count(self) -> Int { @runs.sum(run => run.count()) }
-
-// Some corner of `a` is as far left as any of `b`, and no higher than those that are just as far.
-// On a slanting grid, rounding blurs that by under 0.004 mm.
-spec fn starts_first(a: Shape, b: Shape, is_upright: Bool) -> Bool {
-  any p in a.outline {
-    every q in b.outline {
-      if is_upright { p.x < q.x or (p.x == q.x and p.y <= q.y) } else { p.x < q.x + 4 }
-    }
-  }
-}
 
 spec fn are_in_order(pieces: [Piece], is_upright: Bool) -> Bool {
   every later, b in pieces {
@@ -131,44 +119,6 @@ fn Layout.add_row(edit self, grid: Grid, walls: [Wall], row: Row) {
       @add_whole(after, next.key - 1)
     }
   }
-}
-
-// Orders one cell's pieces by their leftmost corners, and those that are equally far left from the
-// bottom up.
-fn left_to_right(take shapes: List<Shape>, grid: Grid) -> List<Shape> {
-  claim every later, b in result {
-    every earlier in 0..later { starts_first(result[earlier], b, grid.is_upright()) }
-  }
-
-  if shapes.size < 2 { return shapes }
-  slack = if grid.is_upright() { 0 } else { slant_rounding }
-  lefts = Set.of(shapes.map(shape => leftmost(shape.outline).x))
-  shapes.sorted_by(shape => start_of(shape.outline, lefts, slack))
-}
-
-// Returns how far left an outline reaches, and its lowest corner there. If one of `lefts` is up to
-// `slack` farther, it counts as reaching that.
-fn start_of(outline: [Point], lefts: Set<Int>, slack: Int) -> (Int, Int) {
-  require slack >= 0
-
-  claim every q in outline { result.0 < q.x or (result.0 == q.x and result.1 <= q.y) }
-  claim any p in outline { p.x <= result.0 + slack and p.y == result.1 }
-
-  corner = leftmost(outline)
-  var left = corner.x, bottom = corner.y
-  for x in corner.x - slack..corner.x {
-    if lefts.has(x) { left = min(left, x) }
-  }
-
-  for p in outline {
-    if p.x <= left + slack { bottom = min(bottom, p.y) }
-  }
-
-  (left, bottom)
-}
-
-fn leftmost(outline: [Point]) -> Point {
-  outline.min_by(p => (p.x, p.y)) else panic("an outline has corners")
 }
 
 fn is_on_floor(grid: Grid, crossings: [Int], column: Int) -> Bool {
