@@ -89,13 +89,6 @@ pub fn Segment.follows_border(self, size: Point, slack: Int) -> Bool {
     or [0, size.y].any(y => (@from.y - y).abs() <= slack and (@to.y - y).abs() <= slack)
 }
 
-// Returns true if each segment passes from one side of the other to its far side. Touching isn't
-// crossing.
-pub fn Segment.crosses(self, other: Segment) -> Bool {
-  bend(@from, @to, other.from).sign() * bend(@from, @to, other.to).sign() < 0
-    and bend(other.from, other.to, @from).sign() * bend(other.from, other.to, @to).sign() < 0
-}
-
 // Returns true if some point of the segment is less than `distance` from p.
 pub fn Segment.is_near_point(self, p: Point, distance: Int) -> Bool {
   limit = i128(distance) * distance

@@ -1,4 +1,4 @@
-import ./testing/shapes { ring }
+import ./testing/shapes { are_crossed, ring }
 
 fn segment(x0: Int, y0: Int, x1: Int, y1: Int) -> Segment {
   Segment { from: point(x0, y0), to: point(x1, y1) }
@@ -12,9 +12,9 @@ test "an area is signed by the ring's direction, and holes subtract" {
 }
 
 test "segments that only touch don't cross" {
-  expect segment(0, 0, 4, 4).crosses(segment(0, 4, 4, 0))
-  expect not segment(0, 0, 4, 4).crosses(segment(2, 2, 4, 0))
-  expect not segment(0, 0, 4, 4).crosses(segment(1, 1, 6, 6))
+  expect are_crossed(segment(0, 0, 4, 4), segment(0, 4, 4, 0))
+  expect not are_crossed(segment(0, 0, 4, 4), segment(2, 2, 4, 0))
+  expect not are_crossed(segment(0, 0, 4, 4), segment(1, 1, 6, 6))
 }
 
 test "nearness is exact beside a segment and past its ends" {
@@ -43,7 +43,7 @@ test "two segments are near just if they cross, or an end of one is near the oth
     for b in segments {
       has_near_end = [b.from, b.to].any(p => a.is_near_point(p, distance))
         or [a.from, a.to].any(p => b.is_near_point(p, distance))
-      expect a.is_near(b, distance) == (a.crosses(b) or has_near_end)
+      expect a.is_near(b, distance) == (are_crossed(a, b) or has_near_end)
     }
   }
 }

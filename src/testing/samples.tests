@@ -11,6 +11,7 @@ import ../plan { Plan, Rules }
 import ../room { Room }
 import ./job { Job }
 import ./model { Spot }
+import ./shapes { are_crossed }
 
 // Corners on a coarse lattice often fall exactly on the tiles' edges and corners. Nudged ones miss
 // them by about the size of a rounding error, and chipped ones by enough to leave crumbs and
@@ -96,7 +97,7 @@ fn random_ring(
     is_tangled = false
     for a in 0..count {
       for b in a + 1..count {
-        if edge(ring, a).crosses(edge(ring, b)) {
+        if are_crossed(edge(ring, a), edge(ring, b)) {
           ring[a + 1..b + 1].reverse()
           is_tangled = true
         }
