@@ -37,6 +37,5 @@
 - If skirting and covered areas leave the count the same, I get the plan that uses them.
 
 ### Numbers and order
-- Cut tiles are numbered from 1, and whole tiles follow them.
 - If the grid's angle isn't a multiple of 90 degrees, corners under 0.004 mm apart count as equally far left in numbering a cell's pieces, since turning them is rounded. At any angle, two pieces whose lowest leftmost corners are the very same point may be numbered in either order.
 - With `--order floor`, a piece is cut early only if a lower-numbered piece needs its offcut, directly or through other offcuts. All of its lines then come just ahead of the first such piece, under that piece's row heading.
